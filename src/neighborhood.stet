@@ -1,0 +1,21 @@
+// Which squares the game loads around the player.
+import ./world { Spot }
+
+// The upper limit is the largest whose square fits in an Int.
+pub type Radius = Int where 0 <= it <= 3_037_000_499
+
+pub type Shape = square | circle
+
+pub data Neighborhood { radius: Radius, shape: Shape }
+
+// Whether the square at `other` is loaded while the player is at `center`.
+pub fn Neighborhood.covers(self, center: Spot, other: Spot) -> Bool {
+  dx = (other.x - center.x).abs()
+  dy = (other.y - center.y).abs()
+  if dx > @radius or dy > @radius { return false }
+
+  match @shape {
+    :square => true
+    :circle => dx * dx <= @radius * @radius - dy * dy
+  }
+}
