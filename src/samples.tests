@@ -1,0 +1,47 @@
+// Small generated worlds, and a slow count that's written from the spec's words.
+import ./world { Asset, Folder, Problem, Spot, Square, World }
+
+pub type Near = Int where -3 <= it <= 3
+pub type AssetIndex = Int where 0 <= it < 8
+pub type FolderIndex = Int where 0 <= it < 6
+
+pub data Sample {
+  squares: List<(Near, Near, List<FolderIndex>)>,
+  contents: [List<AssetIndex>; 6],
+  broken_folder: FolderIndex?,
+}
+
+// Each asset's length is a different power of ten, so a total shows which assets were counted.
+pub fn Sample.world(self) -> World {
+  var squares = Map<Spot, Square>()
+  for (x, y, folders) in @squares {
+    spot = Spot { x, y }
+    squares[spot] = Square { spot, folders: folders.map(folder => Size(folder)) }
+  }
+
+  World {
+    assets: List.filled_by(8, i => Asset { path: "asset{i}", length: 10.pow(i) }),
+    folders: List.filled_by(6, i => Folder {
+      assets: @contents[i].map(asset => Size(asset)),
+      problems: if @broken_folder == i { [Problem { path: "link", reason: "broken" }] } else { [] },
+    }),
+    squares: squares.values(),
+  }
+}
+
+pub fn assets_in(world: World, squares: [Square]) -> Set<Size> {
+  var assets = Set<Size>()
+  for square in squares {
+    for folder in square.folders { assets.extend(world.folders[folder].assets) }
+  }
+
+  assets
+}
+
+pub fn length_of(world: World, assets: Set<Size>) -> Int {
+  assets.keys().sum(asset => world.assets[asset].length)
+}
+
+pub fn has_problem(world: World, squares: [Square]) -> Bool {
+  squares.any(square => square.folders.any(folder => not world.folders[folder].problems.is_empty()))
+}
