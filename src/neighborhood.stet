@@ -19,3 +19,14 @@ pub fn Neighborhood.covers(self, center: Spot, other: Spot) -> Bool {
     :circle => dx * dx <= @radius * @radius - dy * dy
   }
 }
+
+// How far the neighborhood extends either way, in a row or column that's `offset` from the
+// player's.
+pub fn Neighborhood.half_width(self, offset: Int) -> Int {
+  require -@radius <= offset <= @radius
+
+  match @shape {
+    :square => @radius
+    :circle => (@radius * @radius - offset * offset).isqrt()
+  }
+}

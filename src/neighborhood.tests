@@ -30,3 +30,9 @@ test "the player's own square is always loaded" (neighborhood: Neighborhood, spo
 test "distance is the same both ways" (neighborhood: Neighborhood, a: Spot, b: Spot) {
   expect neighborhood.covers(a, b) == neighborhood.covers(b, a)
 }
+
+test "a row's half width is where the neighborhood ends" (neighborhood: Neighborhood, spot: Spot) {
+  if spot.y.abs() > neighborhood.radius { return }
+  expect neighborhood.covers(Spot { x: 0, y: 0 }, spot)
+    == (spot.x.abs() <= neighborhood.half_width(spot.y))
+}

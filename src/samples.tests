@@ -1,4 +1,5 @@
 // Small generated worlds, and a slow count that's written from the spec's words.
+import ./neighborhood { Neighborhood }
 import ./world { Asset, Folder, Problem, Spot, Square, World }
 
 pub type Near = Int where -3 <= it <= 3
@@ -27,6 +28,19 @@ pub fn Sample.world(self) -> World {
     }),
     squares: squares.values(),
   }
+}
+
+pub type SmallRadius = Int where 0 <= it <= 4
+
+pub fn squares_around(world: World, spot: Spot, neighborhood: Neighborhood) -> List<Square> {
+  radius = neighborhood.radius
+  world.squares.filter(square => {
+    (dx, dy) = (square.spot.x - spot.x, square.spot.y - spot.y)
+    match neighborhood.shape {
+      :square => -radius <= dx <= radius and -radius <= dy <= radius
+      :circle => dx * dx + dy * dy <= radius * radius
+    }
+  })
 }
 
 pub fn assets_in(world: World, squares: [Square]) -> Set<Size> {

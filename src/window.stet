@@ -47,7 +47,7 @@ pub fn Window.new(world: World) -> Window {
 }
 
 // Loads or unloads the square at `index` in the world's list.
-pub fn Window.set_loaded(edit self, world: World, index: Size, is_loaded: Bool) {
+fn Window.set_loaded(edit self, world: World, index: Size, is_loaded: Bool) {
   if @is_loaded[index] == is_loaded { return }
 
   change = if is_loaded { 1 } else { -1 }
@@ -57,6 +57,10 @@ pub fn Window.set_loaded(edit self, world: World, index: Size, is_loaded: Bool) 
   }
 
   @is_loaded[index] = is_loaded
+}
+
+pub fn Window.set_all_loaded(edit self, world: World, indexes: [Size], is_loaded: Bool) {
+  for index in indexes { @set_loaded(world, index, is_loaded) }
 }
 
 pub fn Window.bytes(self) -> i128 { @contents.bytes }

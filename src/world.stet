@@ -23,6 +23,9 @@ pub data World { assets: List<Asset>, folders: List<Folder>, squares: List<Squar
 // Returns the spot as it's written in a folder's name.
 pub fn Spot.name(self) -> Text { "{@x}_{@y}" }
 
+// Whether the two squares share a side.
+pub fn Spot.borders(self, other: Spot) -> Bool { (@x - other.x).abs() + (@y - other.y).abs() == 1 }
+
 // A name that has the form of a square's, but a coordinate that's too large.
 pub data OffTheMap { name: Text }
 
