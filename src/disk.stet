@@ -1,0 +1,77 @@
+// Asks the file system what each name leads to. No asset is opened, so its contents are never read,
+// and a named pipe can't stall the survey.
+import file_details
+import io
+import system
+
+// What makes two names the same file or folder, whether they're hard links or symbolic ones.
+pub data Identity { device: Int, inode: Int }
+
+pub type Target =
+  | file(identity: Identity, length: Int)
+  | folder(Identity)
+  | unmeasurable(reason: Text)
+
+pub data Entry { path: Text, is_link: Bool = false, target: Target }
+
+// Every path here is one that the system resolved, plus a name from a listing. Following links
+// wherever they lead is the point of the survey.
+fn to_path(path: Str) -> Path { system.any_path(path) }
+
+pub fn join(folder: Str, name: Str) -> Text { "{folder.trim_suffix("/")}/{name}" }
+
+// Describes what `path` leads to, following links.
+pub fn look_up(path: Str) -> Entry {
+  found = io.stat_no_follow(to_path(path)) catch e {
+    return Entry { path, target: :unmeasurable(explain(e.reason)) }
+  }
+
+  match found {
+    none => Entry { path, target: :unmeasurable("removed during the survey") }
+    some(stat) if stat.kind == :link => Entry { path, is_link: true, target: follow(path) }
+    some(stat) => Entry { path, target: target_of(stat) }
+  }
+}
+
+// Looks up everything in a folder, in order of name. If it can't be listed, the one entry says so.
+pub fn look_inside(folder: Str) -> List<Entry> {
+  names = io.list_names(to_path(folder)) catch e {
+    return [Entry { path: folder, target: :unmeasurable("can't be listed: {explain(e.reason)}") }]
+  }
+
+  names.map(name => look_up(join(folder, name)))
+}
+
+// Returns the path of the entry's target, with no links in it. Fails if the link has just changed.
+pub fn Entry.real_path(self) -> Text {
+  if @is_link { io.real_path(to_path(@path)) } else { @path }
+}
+
+fn follow(link: Str) -> Target {
+  found = io.stat(to_path(link)) catch e { return broken(link, e.reason) }
+  stat = found else return broken(link, :missing)
+  target_of(stat)
+}
+
+fn broken(link: Str, reason: system.FsError) -> Target {
+  target = file_details.link_target(to_path(link)) catch _ {
+    return :unmeasurable("broken link: {explain(reason)}")
+  }
+
+  :unmeasurable("broken link to {system.decode_file_name(target)}: {explain(reason)}")
+}
+
+fn target_of(stat: io.Stat) -> Target {
+  identity = Identity { device: stat.device, inode: stat.inode }
+  match stat.kind {
+    :file => :file(identity, stat.size)  // The length, and not the blocks that are allocated.
+    :folder => :folder(identity)
+    :link | :pipe | :socket | :char_device | :block_device | :unknown =>
+      :unmeasurable("not a regular file or a folder")
+  }
+}
+
+pub fn explain(reason: system.FsError) -> Text {
+  if reason == :invalid { return "links form a loop, or the path is too long" }
+  io.Error { path: "", reason }.unquoted().trim_prefix(": ")
+}
