@@ -1,0 +1,79 @@
+import file_details
+import system { FakeDisk }
+import ./samples { assets_in }
+import ./trees { make_tree }
+
+with Fs, Disk, FileInfo, FileControl = FakeDisk.new()
+
+// Returns a line for each square, with its assets and then its problems.
+fn describe(top: Path) -> List<Text> {
+  found = scan(top).world
+  found.squares.map(square => {
+    assets = assets_in(found, [square]).map(i => "{found.assets[i].path}={found.assets[i].length}")
+    problems = square.folders.flat_map(i => found.folders[i].problems.map(each => "{each.path}?"))
+    "{square.spot.name()}: {(assets.sorted() + problems).join(" ")}"
+  })
+}
+
+test "hard links and symbolic links are one asset, and a copy is another" {
+  make_tree([
+    "w/shared/tree 50",
+    "w/0_0/a -> ../shared/tree",
+    "w/0_0/b -> a",
+    "w/0_1/hard = w/shared/tree",
+    "w/0_2/tree 50",
+  ])
+
+  expect describe("w") == ["0_0: shared/tree=50", "0_1: shared/tree=50", "0_2: 0_2/tree=50"]
+  expect scan("w").world.assets.size == 2
+}
+
+test "subfolders, hidden files and links that leave the world are counted" {
+  make_tree(["pack/deep/rock 7", "w/0_0/a/b/.hidden 3", "w/0_0/pack -> ../../pack", "w/1_0/"])
+  expect describe("w") == ["0_0: /here/pack/deep/rock=7 0_0/a/b/.hidden=3", "1_0: "]
+}
+
+test "squares that link to each other each reach everything" {
+  make_tree(["w/0_0/a 1", "w/5_5/b 2", "w/0_0/far -> ../5_5", "w/5_5/back -> ../0_0"])
+  expect describe("w") == ["0_0: 0_0/a=1 5_5/b=2", "5_5: 0_0/a=1 5_5/b=2"]
+}
+
+test "a chain of folders may be longer than the system's limit on links in a path" {
+  for i in 0..60 { make_tree(["w/p{i}/next -> ../p{i + 1}"]) }
+  make_tree(["w/p60/end 9", "w/0_0/next -> ../p0"])
+  expect describe("w") == ["0_0: p60/end=9"]
+}
+
+test "a broken link belongs to every square that reaches it, and to no other" {
+  make_tree([
+    "w/pack/bad -> gone",
+    "w/unused/bad -> gone",
+    "w/0_0/pack -> ../pack",
+    "w/0_1/pack -> ../pack",
+    "w/0_2/",
+  ])
+
+  expect describe("w") == ["0_0: pack/bad?", "0_1: pack/bad?", "0_2: "]
+}
+
+test "a square may be a link, but not a broken one, a file or a locked folder" {
+  make_tree(["w/sea/wave 4", "w/0_0 -> sea", "w/0_1 -> gone", "w/0_2 10"])
+  file_details.make_folder("w/0_3", 0)
+  expect describe("w") == ["0_0: sea/wave=4", "0_1: 0_1?", "0_2: 0_2?", "0_3: 0_3?"]
+}
+
+test "files on two disks are distinct" {
+  make_tree(["w/0_0/a 1", "/tmp/b 2", "w/0_0/b -> /tmp/b"])
+  expect describe("w") == ["0_0: /tmp/b=2 0_0/a=1"]
+}
+
+test "folders that aren't squares are named" {
+  make_tree(["w/0_0/", "w/0-1/", "w/shared/", "w/notes.txt 5"])
+  expect scan("w").other_folders == ["0-1", "shared"]
+}
+
+test "a world with no squares, or with one square twice, is refused" {
+  make_tree(["empty/shared/", "twice/1_2/", "twice/01_2/"])
+  expect scan("empty") fails ScanError.no_squares
+  expect scan("twice") fails ScanError.same_square("01_2", "1_2")
+}
