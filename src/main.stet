@@ -18,6 +18,8 @@ data Options {
   radius: Radius,          // how many squares are loaded on each side of the player
   budget: MemorySize,      // such as 512M or 1.5G, in powers of 1,024
   shape: Shape = :square,  // the shape of the loaded area
+  top: Size = 5,           // how many spots and how many crossings to list
+  assets: Size = 3,        // how many assets to name under each
 }
 
 Options is cli.Cli {
@@ -65,6 +67,8 @@ fn main() -> u8 {
   request = report.Request {
     neighborhood: Neighborhood { radius: options.radius, shape: options.shape },
     budget: options.budget.bytes,
+    top: options.top,
+    assets: options.assets,
   }
 
   found = survey.survey(scanned.world, request.neighborhood)

@@ -25,7 +25,7 @@ const street: List<Str> = [
 
 test "the report on a small world" with scenarios {
   with_world(street, () => {
-    result = run_command("w --radius 1 --budget 750")
+    result = run_command("w --radius 1 --budget 750 --top 3 --assets 2")
     expect result.exit_code == 1 and result.stderr == ""
     expect result.stdout == """
       World:   5 squares, 3 distinct assets, 1.1 KiB
@@ -40,6 +40,23 @@ test "the report on a small world" with scenarios {
       within budget:  . up to 20%   : 40%   - 60%   = 80%   + 100%
       over budget:    # up to 125%  @ more  ! over, and something couldn't be measured
       unverified:     ? something couldn't be measured
+
+      Heaviest spots
+        2_0: 1.1 KiB (1,100 bytes), over budget by 350 B
+               700 B  64%  3_0/castle
+               300 B  27%  shared/tree
+               100 B   9%  (1 more)
+        3_0: 700 B, within budget by 50 B
+               700 B 100%  3_0/castle
+        4_0: 700 B, within budget by 50 B
+               700 B 100%  3_0/castle
+
+      Worst crossings
+        1_0 -> 2_0: 700 B to load
+               700 B 100%  3_0/castle
+        3_0 -> 2_0: 400 B to load
+               300 B  75%  shared/tree
+               100 B  25%  1_0/hut
 
       Spots: 1 over budget, 0 unverified, 4 within budget
 
@@ -60,6 +77,46 @@ test "a broken link fails the spots that load it, whatever the budget" with scen
     expect result.exit_code == 1
     expect result.stdout.contains("\n0  ? ? . . .\n")
     expect result.stdout.ends_with("Spots: 0 over budget, 2 unverified, 3 within budget\n")
+  })
+}
+
+test "the lists say what rests on a broken link" with scenarios {
+  with_world(street + ["w/1_0/bad -> gone"], () => {
+    report = run_command("w -r 1 -b 750 --assets 0").stdout
+    expect report.ends_with("""
+      Heaviest spots
+        2_0: 1.1 KiB (1,100 bytes), over budget by at least 350 B
+        3_0: 700 B, within budget by 50 B
+        4_0: 700 B, within budget by 50 B
+        0_0: 400 B, unverified
+        1_0: 400 B, unverified
+
+      Worst crossings
+        1_0 -> 2_0: 700 B to load, unverified
+        3_0 -> 2_0: 400 B to load, unverified
+
+      Couldn't be measured
+        1_0/bad: broken link to gone: no such file or folder
+
+      Spots: 1 over budget, 2 unverified, 2 within budget
+
+      """)
+  })
+}
+
+test "a world of empty files has nothing to blame" with scenarios {
+  with_world(["w/0_0/a 0", "w/0_1/"], () => {
+    result = run_command("w -r 0 -b 0")
+    expect result.exit_code == 0
+    expect result.stdout.contains("  0_0: 0 B, within budget by 0 B\n  0_1: 0 B")
+    expect not result.stdout.contains("Worst crossings")
+  })
+}
+
+test "a name can't send escape codes to the terminal" with scenarios {
+  with_world(["w/0_0/a\u{1b}b 5", "w/0_0/c -> \u{1b}", "w/\u{1b}/"], () => {
+    report = run_command("w -r 0 -b 9").stdout
+    expect report.contains("0_0/a\u{fffd}b") and not report.contains("\u{1b}")
   })
 }
 

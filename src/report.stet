@@ -4,9 +4,16 @@ import ./budget { Budget, Verdict, judge }
 import ./heat_map
 import ./neighborhood { Neighborhood }
 import ./scan { Scan }
-import ./survey { Survey }
+import ./survey { Reading, Survey }
+import ./world { World }
+import ./worst
 
-pub data Request { neighborhood: Neighborhood, budget: Budget }
+pub data Request {
+  neighborhood: Neighborhood,
+  budget: Budget,
+  top: Size,     // how many spots and how many crossings to list
+  assets: Size,  // how many assets to name under each
+}
 
 // Passes each line to `print`.
 pub fn write<E>(scan: Scan, survey: Survey, request: Request, print: fn(Str) fails E) {
@@ -14,7 +21,18 @@ pub fn write<E>(scan: Scan, survey: Survey, request: Request, print: fn(Str) fai
   print("")
   heat_map.draw(survey.readings, request.budget, print)
   print("")
+  print_section("Heaviest spots", heaviest_spots(scan.world, survey, request), print)
+  print_section("Worst crossings", worst_crossings(scan.world, survey, request), print)
+  print_section("Couldn't be measured", problems(scan.world), print)
   print(summary(survey, request.budget))
+}
+
+fn print_section<E>(title: Str, lines: [Text], print: fn(Str) fails E) {
+  if lines.is_empty() { return }
+
+  print(title)
+  print_all(lines, print)
+  print("")
 }
 
 // Names come from the disk, so they may hold line breaks or a terminal's escape codes.
@@ -40,6 +58,72 @@ fn heading(scan: Scan, request: Request) -> List<Text> {
   }
 
   lines
+}
+
+fn heaviest_spots(world: World, survey: Survey, request: Request) -> List<Text> {
+  var lines = List<Text>()
+  for reading in worst.spots(survey.readings, request.top) {
+    total = exact_size(reading.bytes)
+    lines.push("  {reading.spot.name()}: {total}, {standing(reading, request.budget)}")
+    assets = worst.assets_at(world, request.neighborhood, reading.spot)
+    lines.append(blame(world, assets, reading.bytes, request.assets))
+  }
+
+  lines
+}
+
+fn standing(reading: Reading, budget: Budget) -> Text {
+  match judge(reading, budget) {
+    :within => "within budget by {size(budget - reading.bytes)}"
+    :unverified => "unverified"
+    :over if reading.is_incomplete => "over budget by at least {size(reading.bytes - budget)}"
+    :over => "over budget by {size(reading.bytes - budget)}"
+  }
+}
+
+fn worst_crossings(world: World, survey: Survey, request: Request) -> List<Text> {
+  var lines = List<Text>()
+  for crossing in worst.crossings(survey.crossings, request.top) {
+    border = "{crossing.origin.name()} -> {crossing.destination.name()}"
+    caveat = if crossing.is_incomplete { ", unverified" } else { "" }
+    lines.push("  {border}: {exact_size(crossing.new_bytes)} to load{caveat}")
+    assets = worst.new_assets(world, request.neighborhood, crossing)
+    lines.append(blame(world, assets, crossing.new_bytes, request.assets))
+  }
+
+  lines
+}
+
+// Names the first `limit` of `assets`, whose lengths add up to `total`, and sums up the rest.
+fn blame(world: World, assets: [Size], total: i128, limit: Size) -> List<Text> {
+  if limit == 0 or total == 0 { return [] }
+
+  var lines = List<Text>(), rest = total
+  for index in assets.first_items(limit) {
+    asset = world.assets[index]
+    lines.push(share(asset.length, total, asset.path))
+    rest -= asset.length
+  }
+
+  if assets.size > limit {
+    lines.push(share(rest, total, "({(assets.size - limit).with_commas()} more)"))
+  }
+
+  lines
+}
+
+fn share(bytes: i128, total: i128, label: Str) -> Text {
+  percent = bytes.mul_div(100, total, :half_even) else panic("a share is part of a nonzero total")
+  "{size(bytes).pad_start(14)} {percent.text().pad_start(3)}%  {label}"
+}
+
+fn problems(world: World) -> List<Text> {
+  var lines = List<Text>()
+  for folder in world.folders {
+    for problem in folder.problems { lines.push("  {problem.path}: {problem.reason}") }
+  }
+
+  lines.sorted()
 }
 
 fn summary(survey: Survey, budget: Budget) -> Text {
