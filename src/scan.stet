@@ -1,7 +1,10 @@
 // Reads a world from its folder. Each folder is listed once, however many squares link to it.
+import cores
 import io
 import ./disk { Entry, Identity }
 import ./world { Asset, Folder, Problem, Spot, Square, World }
+
+const folders_per_batch = 512
 
 pub type ScanError = no_squares | same_square(first: Text, second: Text)
 
@@ -59,10 +62,16 @@ fn Catalog.add_square(edit self, entry: Entry) -> Size {
   home
 }
 
+// System calls take most of a survey's time, so they're spread over the cores, a batch of folders
+// at a time. The results are added in order, so the report is the same in every run.
 fn Catalog.list_all(edit self) {
   while not @unlisted.is_empty() {
-    for (folder, path) in replace(edit @unlisted, []) {
-      for entry in disk.look_inside(path) { @add(folder, entry) }
+    level = replace(edit @unlisted, [])
+    for batch in level.chunks(folders_per_batch) {
+      listings = cores.map(batch, ((_, path)) => disk.look_inside(path))
+      for i, (folder, _) in batch {
+        for entry in listings[i] { @add(folder, entry) }
+      }
     }
   }
 }
