@@ -1,6 +1,6 @@
 import file_details
 import system { FakeDisk }
-import ./samples { assets_in }
+import ./samples { assets_in, has_problem, length_of }
 import ./trees { make_tree }
 
 with Fs, Disk, FileInfo, FileControl = FakeDisk.new()
@@ -76,4 +76,25 @@ test "a world with no squares, or with one square twice, is refused" {
   make_tree(["empty/shared/", "twice/1_2/", "twice/01_2/"])
   expect scan("empty") fails ScanError.no_squares
   expect scan("twice") fails ScanError.same_square("01_2", "1_2")
+}
+
+test "whatever call fails, a square isn't passed as complete with an asset missing" {
+  make_tree([
+    "w/pack/tree 50",
+    "w/0_0/own/hut 7",
+    "w/0_0/pack -> ../pack",
+    "w/0_0/a -> ../pack/tree",
+  ])
+  var incomplete_count = 0
+  for call in 0..60 {
+    Fs.failing_calls = [call]
+    found = scan("w").world catch _ { continue }
+    if has_problem(found, found.squares) {
+      incomplete_count += 1
+    } else {
+      expect length_of(found, assets_in(found, found.squares)) == 57
+    }
+  }
+
+  expect incomplete_count >= 10  // The failures did reach the lookups.
 }
