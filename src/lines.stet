@@ -1,5 +1,6 @@
 // The map as rows or columns, and the squares that come and go as the player walks along one.
 // Only squares that exist are visited, so the empty space between them costs nothing.
+import ./fresh_count { is_near, is_within, lists }
 import ./neighborhood { Neighborhood }
 import ./world { Coordinate, Spot, World }
 
@@ -17,44 +18,212 @@ pub fn Axis.across(self, spot: Spot) -> Coordinate {
 // `square` is an index into the world's list.
 pub data Stop { square: Size, spot: Spot }
 
+pub spec fn is_in_order(stops: [Stop], axis: Axis) -> Bool {
+  every j in 0..stops.size {
+    every i in 0..j {
+      axis.across(stops[i].spot) < axis.across(stops[j].spot)
+        or (axis.across(stops[i].spot) == axis.across(stops[j].spot)
+          and axis.along(stops[i].spot) <= axis.along(stops[j].spot))
+    }
+  }
+}
+
+pub spec fn is_route(stops: [Stop], world: World, axis: Axis) -> Bool {
+  is_in_order(stops, axis)
+    and are_squares(stops, world)
+    and every i in 0..world.squares.size { visits(stops, i) }
+}
+
+pub spec fn are_squares(stops: [Stop], world: World) -> Bool {
+  every stop in stops {
+    stop.square < world.squares.size and stop.spot == world.squares[stop.square].spot
+  }
+}
+
+pub spec fn visits(stops: [Stop], square: Int) -> Bool {
+  any stop in stops { stop.square == square }
+}
+
+pub spec fn is_line(stops: [Stop], axis: Axis, across: Int) -> Bool {
+  is_in_order(stops, axis) and every stop in stops { axis.across(stop.spot) == across }
+}
+
 // Returns the world's squares line by line, with each line in walking order.
 pub fn route(world: World, axis: Axis) -> List<Stop> {
+  claim result.size == world.squares.size and is_route(result, world, axis)
+
   var stops =
     List.filled_by(world.squares.size, i => Stop { square: i, spot: world.squares[i].spot })
+  spec unsorted = stops
   stops.sort_by(stop => (axis.across(stop.spot), axis.along(stop.spot)))
+  prove every i in 0..world.squares.size { visits(stops, i) } by { prove stops.has(unsorted[i]) }
   stops
 }
 
+// Returns the line that `stops` begins with.
+pub fn first_line(stops: [Stop], axis: Axis) -> [Stop] {
+  require not stops.is_empty()
+  proved require is_in_order(stops, axis)
+  claim 0 < result.size <= stops.size and result == stops[..result.size]
+  claim is_line(result, axis, axis.across(stops[0].spot))
+  claim result.size == stops.size
+    or axis.across(stops[result.size].spot) > axis.across(stops[0].spot)
+
+  across = axis.across(stops[0].spot)
+  stops[..stops.partition_point(stop => axis.across(stop.spot) <= across)]
+}
+
 // Returns the part of a route that's at most `distance` from the line at `across`.
-pub fn band(stops: [Stop], axis: Axis, across: Coordinate, distance: Size) -> [Stop] {
+fn band(stops: [Stop], axis: Axis, across: Coordinate, distance: Size) -> [Stop] {
+  proved require is_in_order(stops, axis)
+  claim every stop in result { stops.has(stop) }
+  claim every stop in stops {
+    if -distance <= axis.across(stop.spot) - across <= distance { result.has(stop) }
+  }
+
   start = stops.partition_point(stop => axis.across(stop.spot) < across - distance)
   end = stops.partition_point(stop => axis.across(stop.spot) <= across + distance)
+  prove every i in start..end { stops[start..end][i - start] == stops[i] }
   stops[start..end]
+}
+
+// Returns where the run of the line's stops that load the square at `other` starts and ends.
+fn stops_near(
+  line: [Stop],
+  axis: Axis,
+  across: Coordinate,
+  neighborhood: Neighborhood,
+  other: Spot,
+) -> (Size, Size) {
+  proved require is_line(line, axis, across)
+  claim result.1 <= line.size
+  claim every at in 0..line.size {
+    (result.0 <= at < result.1) == is_near(neighborhood, line[at].spot, other)
+  }
+
+  along = axis.along(other)
+  half_width = neighborhood.half_width(axis.across(other) - across)
+  start = line.partition_point(stop => axis.along(stop.spot) < along - half_width)
+  end = line.partition_point(stop => axis.along(stop.spot) <= along + half_width)
+  prove every at in 0..line.size {
+    is_near(neighborhood, line[at].spot, other)
+      == is_within(neighborhood, along - axis.along(line[at].spot), axis.across(other) - across)
+  } by {
+    near_by_axis(neighborhood, axis, line[at].spot, other)
+  }
+
+  (start, end)
+}
+
+proof fn near_by_axis(neighborhood: Neighborhood, axis: Axis, center: Spot, other: Spot) {
+  claim is_near(neighborhood, center, other) == is_within(
+    neighborhood,
+    axis.along(other) - axis.along(center),
+    axis.across(other) - axis.across(center),
+  )
+  claim if is_near(neighborhood, center, other) {
+    -neighborhood.radius <= axis.across(other) - axis.across(center) <= neighborhood.radius
+  }
 }
 
 // The squares that are loaded and unloaded on arriving at a stop.
 pub data Step { entering: List<Size> = [], leaving: List<Size> = [] }
 
+// Whether the square should be loaded at `line[at]`. Nothing is, before the line or after it.
+pub spec fn is_due(
+  world: World,
+  neighborhood: Neighborhood,
+  line: [Stop],
+  at: Int,
+  square: Int,
+) -> Bool {
+  0 <= at < line.size
+    and 0 <= square < world.squares.size
+    and is_near(neighborhood, line[at].spot, world.squares[square].spot)
+}
+
+pub spec fn is_plan(steps: [Step], world: World, neighborhood: Neighborhood, line: [Stop]) -> Bool {
+  steps.size == line.size + 1 and every at in 0..steps.size {
+    every square in 0..world.squares.size {
+      step_is_right(
+        steps[at],
+        square,
+        is_due(world, neighborhood, line, at - 1, square),
+        is_due(world, neighborhood, line, at, square),
+      )
+    }
+  }
+}
+
+pub spec fn step_is_right(step: Step, square: Int, was_due: Bool, is_now_due: Bool) -> Bool {
+  lists(step.entering, square) == (is_now_due and not was_due)
+    and lists(step.leaving, square) == (was_due and not is_now_due)
+}
+
 // Returns a step for each stop on `line`, and one more that unloads what's left at its end.
-// `nearby` is the band within the radius of the line, which is at `across`.
+// `stops` is the whole route.
 pub fn plan_steps(
   line: [Stop],
-  nearby: [Stop],
+  stops: [Stop],
   axis: Axis,
-  across: Coordinate,
   neighborhood: Neighborhood,
+  world: World,
 ) -> List<Step> {
+  require not line.is_empty()
+  proved require is_route(stops, world, axis), is_line(line, axis, axis.across(line[0].spot))
+  claim is_plan(result, world, neighborhood, line)
+
+  across = axis.across(line[0].spot)
+  nearby = band(stops, axis, across, neighborhood.radius)
+  prove are_squares(nearby, world)
   var steps = List.filled(line.size + 1, Step {})
-  for other in nearby {
-    // A square is loaded for one unbroken run of the line's stops.
-    along = axis.along(other.spot)
-    half_width = neighborhood.half_width(axis.across(other.spot) - across)
-    start = line.partition_point(stop => axis.along(stop.spot) < along - half_width)
-    end = line.partition_point(stop => axis.along(stop.spot) <= along + half_width)
+  for done, other in nearby {
+    invariant steps.size == line.size + 1
+    invariant every at in 0..steps.size {
+      every square in 0..world.squares.size {
+        step_is_right(
+          steps[at],
+          square,
+          visits(nearby[..done], square) and is_due(world, neighborhood, line, at - 1, square),
+          visits(nearby[..done], square) and is_due(world, neighborhood, line, at, square),
+        )
+      }
+    }
+
+    spec before = steps
+    (start, end) = stops_near(line, axis, across, neighborhood, world.squares[other.square].spot)
     if start < end {
       steps[start].entering.push(other.square)
       steps[end].leaving.push(other.square)
     }
+
+    prove every at in -1..steps.size {
+      is_due(world, neighborhood, line, at, other.square) == (start <= at < end)
+    }
+
+    prove every square in 0..world.squares.size {
+      visits(nearby[..done + 1], square)
+        == (visits(nearby[..done], square) or square == other.square)
+    }
+
+    prove every at in 0..steps.size {
+      every square in 0..world.squares.size {
+        lists(steps[at].entering, square)
+            == (lists(before[at].entering, square)
+              or (at == start < end and square == other.square))
+          and lists(steps[at].leaving, square)
+            == (lists(before[at].leaving, square) or (start < end == at and square == other.square))
+      }
+    }
+  }
+
+  prove every at in 0..line.size {
+    every square in 0..world.squares.size {
+      if is_due(world, neighborhood, line, at, square) { visits(nearby, square) }
+    }
+  } by {
+    near_by_axis(neighborhood, axis, line[at].spot, world.squares[square].spot)
+    prove visits(stops, square)
   }
 
   steps

@@ -1,8 +1,11 @@
 // Slides the neighborhood across the map, to measure every spot and every border crossing.
-import ./lines { Axis, Step, Stop }
+import ./fresh_count { asset_length, bytes_at, is_needed, new_bytes, problem_at }
+import ./lines { Axis, Stop, is_due, is_in_order, is_line, is_route, visits }
 import ./neighborhood { Neighborhood }
-import ./window { Window }
+import ./window { Window, holds_asset }
 import ./world { Spot, World }
+
+part proofs/survey
 
 // What's loaded while the player is at `spot`. If it's incomplete, `bytes` is only the part that
 // could be measured.
@@ -13,49 +16,133 @@ pub data Crossing { origin: Spot, destination: Spot, new_bytes: i128, is_incompl
 
 pub data Survey { readings: List<Reading> = [], crossings: List<Crossing> = [] }
 
+pub spec fn Reading.is_exact(self, world: World, neighborhood: Neighborhood) -> Bool {
+  @bytes == bytes_at(world, neighborhood, @spot)
+    and @is_incomplete == problem_at(world, neighborhood, @spot)
+}
+
+pub spec fn Crossing.is_exact(self, world: World, neighborhood: Neighborhood) -> Bool {
+  share_a_side(@origin, @destination)
+    and @new_bytes == new_bytes(world, neighborhood, @origin, @destination)
+    and @is_incomplete
+      == (problem_at(world, neighborhood, @origin) or problem_at(world, neighborhood, @destination))
+}
+
+pub spec fn Survey.is_exact(self, world: World, neighborhood: Neighborhood) -> Bool {
+  every reading in @readings { reading.is_exact(world, neighborhood) }
+    and every crossing in @crossings { crossing.is_exact(world, neighborhood) }
+}
+
+pub spec fn share_a_side(a: Spot, b: Spot) -> Bool {
+  (a.x == b.x and (a.y == b.y + 1 or b.y == a.y + 1))
+    or (a.y == b.y and (a.x == b.x + 1 or b.x == a.x + 1))
+}
+
+pub spec fn Survey.has_reading(self, spot: Spot) -> Bool {
+  any reading in @readings { reading.spot == spot }
+}
+
+pub spec fn Survey.has_crossing(self, origin: Spot, destination: Spot) -> Bool {
+  any crossing in @crossings {
+    crossing.origin == origin and crossing.destination == destination
+  }
+}
+
 // Returns the readings row by row, and each border's crossings in both directions.
 pub fn survey(world: World, neighborhood: Neighborhood) -> Survey {
-  var found = sweep(world, neighborhood, :rows)
-  found.crossings.append(sweep(world, neighborhood, :columns).crossings)
-  found
+  // Every number is what a fresh count would give.
+  claim result.is_exact(world, neighborhood)
+
+  // No square and no border is left out.
+  claim result.readings.size == world.squares.size
+  claim every square in world.squares { result.has_reading(square.spot) }
+  claim every a in world.squares {
+    every b in world.squares {
+      if share_a_side(a.spot, b.spot) { result.has_crossing(a.spot, b.spot) }
+    }
+  }
+
+  rows = sweep(world, neighborhood, :rows)
+  columns = sweep(world, neighborhood, :columns)
+  Survey { readings: rows.readings, crossings: rows.crossings + columns.crossings }
 }
 
 fn sweep(world: World, neighborhood: Neighborhood, axis: Axis) -> Survey {
+  claim result.is_exact(world, neighborhood) and result.joins_all(world, axis)
+  claim result.readings.size == world.squares.size
+  claim every square in world.squares { result.has_reading(square.spot) }
+
   stops = lines.route(world, axis)
   var found = Survey {}, window = Window.new(world), done = 0
   while done < stops.size {
-    across = axis.across(stops[done].spot)
-    line = lines.band(stops, axis, across, 0)
-    nearby = lines.band(stops, axis, across, neighborhood.radius)
-    steps = lines.plan_steps(line, nearby, axis, across, neighborhood)
-    walk_line(world, line, steps, edit window, edit found)
+    invariant window.is_in_step(world) and window.is_empty(world)
+    invariant found.is_exact(world, neighborhood) and found.follows(stops, done, axis)
+    invariant if 0 < done < stops.size {
+      axis.across(stops[done - 1].spot) < axis.across(stops[done].spot)
+    }
+
+    line = lines.first_line(stops[done..], axis)
+    walked = walk_line(line, stops, axis, neighborhood, world, edit window)
+    spec before = found
+    found.readings.extend(walked.readings)
+    found.crossings.extend(walked.crossings)
+    proof follows_both(before, walked, found, stops, line, done, axis)
     done += line.size
   }
 
+  proof nothing_is_missed(found, stops, world, axis)
   found
 }
 
-// The window starts and ends empty.
-fn walk_line(world: World, line: [Stop], steps: [Step], edit window: Window, edit found: Survey) {
-  var previous: Reading? = none
+// `stops` is the whole route, of which `line` is a part.
+fn walk_line(
+  line: [Stop],
+  stops: [Stop],
+  axis: Axis,
+  neighborhood: Neighborhood,
+  world: World,
+  edit window: Window,
+) -> Survey {
+  proved require line.size > 0,
+    is_route(stops, world, axis),
+    is_line(line, axis, axis.across(line[0].spot))
+  proved require window.is_in_step(world), window.is_empty(world)
+  claim window.is_in_step(world) and window.is_empty(world)
+  claim result.is_exact(world, neighborhood) and result.follows(line, line.size, axis)
+
+  steps = lines.plan_steps(line, stops, axis, neighborhood, world)
+  var found = Survey {}
   for at, stop in line {
+    invariant window.is_in_step(world)
+      and holds_stops(window, world, neighborhood, line, at - 1, at - 1)
+    invariant found.is_exact(world, neighborhood) and found.follows(line, at, axis)
+
     // Loading comes first, so that for a moment the window holds both neighborhoods. What that has
     // beyond either one is the cost of crossing from there.
     window.set_all_loaded(world, steps[at].entering, true)
     combined = window.bytes()
+    proof two_neighborhoods(window, world, neighborhood, line, at - 1, at)
+    proof two_neighborhoods(window, world, neighborhood, line, at, at - 1)
+
     window.set_all_loaded(world, steps[at].leaving, false)
-
     here = Reading { spot: stop.spot, bytes: window.bytes(), is_incomplete: window.is_incomplete() }
-    if previous is some(last) and last.spot.borders(here.spot) {
-      found.crossings.push(crossing(last, here, combined))
-      found.crossings.push(crossing(here, last, combined))
-    }
+    proof one_neighborhood(window, world, neighborhood, line, at)
 
-    found.readings.push(here)
-    previous = here
+    found.add(here, combined)
   }
 
   window.set_all_loaded(world, steps[line.size].leaving, false)
+  found
+}
+
+// Adds a reading, and the crossings between it and the last one.
+fn Survey.add(edit self, here: Reading, combined: i128) {
+  if @readings.last() is some(last) and last.spot.borders(here.spot) {
+    @crossings.push(crossing(last, here, combined))
+    @crossings.push(crossing(here, last, combined))
+  }
+
+  @readings.push(here)
 }
 
 // `combined` is the length of the assets that are loaded at either end.

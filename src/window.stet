@@ -2,7 +2,10 @@
 //
 // Loaded squares are counted as users of their folders, and folders in use as users of their
 // assets. So a large shared folder only costs time when its first user comes or its last one goes.
+import ./fresh_count { asset_length, lists, reaches_asset, reaches_problem }
 import ./world { Folder, World }
+
+part proofs/window
 
 // The contents of a set of folders.
 type Contents {
@@ -13,15 +16,36 @@ type Contents {
 }
 
 fn Contents.set_loaded(edit self, world: World, index: Size, is_loaded: Bool) {
+  proved require @is_in_step(world)
+  claim @is_in_step(world)
+  claim index < old @is_loaded.size
+    and @is_loaded == (old @is_loaded).with_item_at(index, is_loaded)
+
   if @is_loaded[index] == is_loaded { return }
 
   folder = world.folders[index]
   change = if is_loaded { 1 } else { -1 }
-  for asset in folder.assets {
+  for at, asset in folder.assets {
+    invariant @users.size == world.assets.size and @bytes == used_bytes(world, @users)
+    invariant every i in 0..@users.size {
+      @users[i] == (old @users)[i] + signed(is_loaded, mentions(folder.assets[..at], i))
+    }
+
+    spec before = @users
     was_used = @users[asset] > 0
     @users[asset] += change
     if was_used != (@users[asset] > 0) { @bytes += change * world.assets[asset].length }
+    proof bytes_after_change(world, before, @users, asset)
   }
+
+  prove every i in 0..@users.size {
+    @users[i]
+      == users_of(asset_lists(world), @is_loaded.with_item_at(index, is_loaded), i, @is_loaded.size)
+  } by {
+    users_after_flip(asset_lists(world), @is_loaded, index, i, @is_loaded.size)
+  }
+
+  proof problems_after_flip(world.folders, @is_loaded, index, world.folders.size)
 
   @problem_count += change * folder.problems.size
   @is_loaded[index] = is_loaded
@@ -29,13 +53,43 @@ fn Contents.set_loaded(edit self, world: World, index: Size, is_loaded: Bool) {
 
 // Every call on a Window has to be given the world that it was made for.
 pub type Window {
-  is_loaded: List<Bool>,  // by square
-  users: List<Int>,       // by folder
+  pub readonly is_loaded: List<Bool>,  // by square
+  users: List<Int>,                    // by folder
   contents: Contents,
 }
 
-// Returns a window with no squares loaded.
+pub spec fn Window.is_in_step(self, world: World) -> Bool {
+  counts_users(@users, folder_lists(world), @is_loaded)
+    and @has_used_folders(world)
+    and @contents.is_in_step(world)
+}
+
+pub spec fn Window.is_empty(self, world: World) -> Bool {
+  @is_loaded.size == world.squares.size and every i in 0..@is_loaded.size { not @is_loaded[i] }
+}
+
+// Whether any of the squares that are marked in `loaded` reaches the asset.
+pub spec fn holds_asset(world: World, loaded: [Bool], asset: Int) -> Bool {
+  any i, square in world.squares {
+    i < loaded.size and loaded[i] and reaches_asset(world, square, asset)
+  }
+}
+
+pub spec fn holds_problem(world: World, loaded: [Bool]) -> Bool {
+  any i, square in world.squares {
+    i < loaded.size and loaded[i] and reaches_problem(world, square)
+  }
+}
+
+pub spec fn bytes_held(world: World, loaded: [Bool]) -> Int {
+  range_list(0, world.assets.size).sum(asset => {
+    if holds_asset(world, loaded, asset) { asset_length(world, asset) } else { 0 }
+  })
+}
+
 pub fn Window.new(world: World) -> Window {
+  claim result.is_in_step(world) and result.is_empty(world)
+
   Window {
     is_loaded: List.filled(world.squares.size, false),
     users: List.filled(world.folders.size, 0),
@@ -48,22 +102,80 @@ pub fn Window.new(world: World) -> Window {
 
 // Loads or unloads the square at `index` in the world's list.
 fn Window.set_loaded(edit self, world: World, index: Size, is_loaded: Bool) {
+  proved require @is_in_step(world)
+  claim @is_in_step(world)
+  claim index < old @is_loaded.size
+    and @is_loaded == (old @is_loaded).with_item_at(index, is_loaded)
+
   if @is_loaded[index] == is_loaded { return }
 
+  folders = world.squares[index].folders
   change = if is_loaded { 1 } else { -1 }
-  for folder in world.squares[index].folders {
+  for at, folder in folders {
+    invariant @has_used_folders(world) and @contents.is_in_step(world)
+    invariant every i in 0..@users.size {
+      @users[i] == (old @users)[i] + signed(is_loaded, mentions(folders[..at], i))
+    }
+
     @users[folder] += change
     @contents.set_loaded(world, folder, @users[folder] > 0)
+  }
+
+  prove every i in 0..@users.size {
+    @users[i] == users_of(
+      folder_lists(world),
+      @is_loaded.with_item_at(index, is_loaded),
+      i,
+      @is_loaded.size,
+    )
+  } by {
+    users_after_flip(folder_lists(world), @is_loaded, index, i, @is_loaded.size)
   }
 
   @is_loaded[index] = is_loaded
 }
 
 pub fn Window.set_all_loaded(edit self, world: World, indexes: [Size], is_loaded: Bool) {
-  for index in indexes { @set_loaded(world, index, is_loaded) }
+  proved require @is_in_step(world)
+  claim @is_in_step(world) and @is_loaded.size == old @is_loaded.size
+  claim every i in 0..@is_loaded.size {
+    @is_loaded[i] == if lists(indexes, i) { is_loaded } else { (old @is_loaded)[i] }
+  }
+
+  for at, index in indexes {
+    invariant @is_in_step(world) and @is_loaded.size == old @is_loaded.size
+    invariant every i in 0..@is_loaded.size {
+      @is_loaded[i] == if lists(indexes[..at], i) { is_loaded } else { (old @is_loaded)[i] }
+    }
+
+    @set_loaded(world, index, is_loaded)
+  }
 }
 
 pub fn Window.bytes(self) -> i128 { @contents.bytes }
 
 // Whether a loaded square has something that couldn't be measured.
 pub fn Window.is_incomplete(self) -> Bool { @contents.problem_count > 0 }
+
+// The running numbers are what a count of the loaded squares would give.
+pub proof fn Window.is_exact(self, world: World) {
+  require @is_in_step(world)
+  claim @bytes() == bytes_held(world, @is_loaded)
+  claim @is_incomplete() == holds_problem(world, @is_loaded)
+
+  prove every asset in 0..world.assets.size {
+    (@contents.users[asset] > 0) == holds_asset(world, @is_loaded, asset)
+  } by {
+    @assets_in_use(world, asset)
+  }
+
+  sum_same(
+    range_list(0, world.assets.size),
+    asset => length_if_used(world, @contents.users, asset),
+    asset => if holds_asset(world, @is_loaded, asset) { asset_length(world, asset) } else { 0 },
+  )
+  prove every i in 0..world.folders.size {
+    @contents.is_loaded[i]
+      == any j in 0..world.squares.size { @is_loaded[j] and lists(world.squares[j].folders, i) }
+  }
+}

@@ -1,0 +1,169 @@
+// Why a window with the right squares in it gives a fresh count, and why no border is missed.
+part of survey
+
+// The window has just the squares that are due at either of two stops, which may be the same.
+spec fn holds_stops(
+  window: Window,
+  world: World,
+  neighborhood: Neighborhood,
+  line: [Stop],
+  a: Int,
+  b: Int,
+) -> Bool {
+  window.is_loaded.size == world.squares.size and every i in 0..world.squares.size {
+    window.is_loaded[i]
+      == (is_due(world, neighborhood, line, a, i) or is_due(world, neighborhood, line, b, i))
+  }
+}
+
+proof fn one_neighborhood(
+  window: Window,
+  world: World,
+  neighborhood: Neighborhood,
+  line: [Stop],
+  at: Int,
+) {
+  require window.is_in_step(world),
+    0 <= at < line.size,
+    holds_stops(window, world, neighborhood, line, at, at)
+  claim window.bytes() == bytes_at(world, neighborhood, line[at].spot)
+  claim window.is_incomplete() == problem_at(world, neighborhood, line[at].spot)
+
+  spot = line[at].spot
+  window.is_exact(world)
+  sum_same(
+    range_list(0, world.assets.size),
+    asset => if holds_asset(world, window.is_loaded, asset) {
+      asset_length(world, asset)
+    } else {
+      0
+    },
+    asset => if is_needed(world, neighborhood, spot, asset) {
+      asset_length(world, asset)
+    } else {
+      0
+    },
+  )
+}
+
+proof fn two_neighborhoods(
+  window: Window,
+  world: World,
+  neighborhood: Neighborhood,
+  line: [Stop],
+  a: Int,
+  b: Int,
+) {
+  require window.is_in_step(world), holds_stops(window, world, neighborhood, line, a, b)
+  claim if 0 <= a < line.size and 0 <= b < line.size {
+    window.bytes() - bytes_at(world, neighborhood, line[a].spot)
+      == new_bytes(world, neighborhood, line[a].spot, line[b].spot)
+  }
+
+  if 0 <= a < line.size and 0 <= b < line.size {
+    origin = line[a].spot
+    destination = line[b].spot
+    window.is_exact(world)
+    sums_add(
+      range_list(0, world.assets.size),
+      asset => if holds_asset(world, window.is_loaded, asset) {
+        asset_length(world, asset)
+      } else {
+        0
+      },
+      asset => if is_needed(world, neighborhood, origin, asset) {
+        asset_length(world, asset)
+      } else {
+        0
+      },
+      asset => {
+        is_new = is_needed(world, neighborhood, destination, asset)
+          and not is_needed(world, neighborhood, origin, asset)
+        if is_new { asset_length(world, asset) } else { 0 }
+      },
+    )
+  }
+}
+
+proof fn sums_add(xs: [Int], whole: fn(Int) -> Int, first: fn(Int) -> Int, second: fn(Int) -> Int) {
+  require every x in xs { whole(x) == first(x) + second(x) }
+  claim xs.sum(whole) == xs.sum(first) + xs.sum(second)
+}
+
+// There's a reading for each of the first `count` stops, and a crossing each way wherever one of
+// them borders the one before.
+spec fn Survey.follows(self, stops: [Stop], count: Int, axis: Axis) -> Bool {
+  @readings.size == count <= stops.size
+    and every i in 0..count { @readings[i].spot == stops[i].spot }
+    and every i in 1..count {
+      if is_step(axis, stops[i - 1].spot, stops[i].spot) {
+        @joins(stops[i - 1].spot, stops[i].spot)
+      }
+    }
+}
+
+spec fn is_step(axis: Axis, a: Spot, b: Spot) -> Bool {
+  axis.across(a) == axis.across(b) and axis.along(a) + 1 == axis.along(b)
+}
+
+spec fn Survey.joins(self, a: Spot, b: Spot) -> Bool { @has_crossing(a, b) and @has_crossing(b, a) }
+
+spec fn Survey.joins_all(self, world: World, axis: Axis) -> Bool {
+  every a in world.squares {
+    every b in world.squares {
+      if is_step(axis, a.spot, b.spot) { @joins(a.spot, b.spot) }
+    }
+  }
+}
+
+proof fn joins_stops(found: Survey, stops: [Stop], axis: Axis, a: Int, b: Int) {
+  require found.follows(stops, stops.size, axis), is_in_order(stops, axis)
+  require 0 <= a < b < stops.size, is_step(axis, stops[a].spot, stops[b].spot)
+  decreases b - a
+  claim found.joins(stops[a].spot, stops[b].spot)
+
+  if stops[b - 1].spot == stops[b].spot {
+    joins_stops(found, stops, axis, a, b - 1)
+  } else {
+    prove stops[b - 1].spot == stops[a].spot
+  }
+}
+
+proof fn nothing_is_missed(found: Survey, stops: [Stop], world: World, axis: Axis) {
+  require found.follows(stops, stops.size, axis), is_route(stops, world, axis)
+  claim every square in world.squares { found.has_reading(square.spot) }
+  claim found.joins_all(world, axis)
+
+  prove every i, square in world.squares {
+    any stop in stops { stop.spot == square.spot }
+  } by {
+    prove visits(stops, i)
+  }
+
+  prove every a in 0..stops.size {
+    every b in 0..stops.size {
+      if is_step(axis, stops[a].spot, stops[b].spot) { found.joins(stops[a].spot, stops[b].spot) }
+    }
+  } by {
+    joins_stops(found, stops, axis, a, b)
+  }
+}
+
+proof fn follows_both(
+  before: Survey,
+  walked: Survey,
+  both: Survey,
+  stops: [Stop],
+  line: [Stop],
+  done: Int,
+  axis: Axis,
+) {
+  require before.follows(stops, done, axis), walked.follows(line, line.size, axis)
+  require 0 < line.size <= stops.size - done, every i in 0..line.size { line[i] == stops[done + i] }
+  require done == 0 or axis.across(stops[done - 1].spot) < axis.across(stops[done].spot)
+  require both.readings == before.readings + walked.readings
+  require both.crossings == before.crossings + walked.crossings
+  claim both.follows(stops, done + line.size, axis)
+
+  prove every i in done..done + line.size { stops[i] == line[i - done] }
+}
