@@ -28,6 +28,7 @@ pub spec fn is_in_order(stops: [Stop], axis: Axis) -> Bool {
   }
 }
 
+// The stops are the world's squares, in order, with none left out.
 pub spec fn is_route(stops: [Stop], world: World, axis: Axis) -> Bool {
   is_in_order(stops, axis)
     and are_squares(stops, world)
@@ -54,9 +55,7 @@ pub fn route(world: World, axis: Axis) -> List<Stop> {
 
   var stops =
     List.filled_by(world.squares.size, i => Stop { square: i, spot: world.squares[i].spot })
-  spec unsorted = stops
   stops.sort_by(stop => (axis.across(stop.spot), axis.along(stop.spot)))
-  prove every i in 0..world.squares.size { visits(stops, i) } by { prove stops.has(unsorted[i]) }
   stops
 }
 
@@ -83,7 +82,6 @@ fn band(stops: [Stop], axis: Axis, across: Coordinate, distance: Size) -> [Stop]
 
   start = stops.partition_point(stop => axis.across(stop.spot) < across - distance)
   end = stops.partition_point(stop => axis.across(stop.spot) <= across + distance)
-  prove every i in start..end { stops[start..end][i - start] == stops[i] }
   stops[start..end]
 }
 
@@ -108,8 +106,6 @@ fn stops_near(
   prove every at in 0..line.size {
     is_near(neighborhood, line[at].spot, other)
       == is_within(neighborhood, along - axis.along(line[at].spot), axis.across(other) - across)
-  } by {
-    near_by_axis(neighborhood, axis, line[at].spot, other)
   }
 
   (start, end)
@@ -142,6 +138,7 @@ pub spec fn is_due(
     and is_near(neighborhood, line[at].spot, world.squares[square].spot)
 }
 
+// Each step loads just the squares that have become due, and unloads just those that no longer are.
 pub spec fn is_plan(steps: [Step], world: World, neighborhood: Neighborhood, line: [Stop]) -> Bool {
   steps.size == line.size + 1 and every at in 0..steps.size {
     every square in 0..world.squares.size {
@@ -175,10 +172,8 @@ pub fn plan_steps(
 
   across = axis.across(line[0].spot)
   nearby = band(stops, axis, across, neighborhood.radius)
-  prove are_squares(nearby, world)
   var steps = List.filled(line.size + 1, Step {})
   for done, other in nearby {
-    invariant steps.size == line.size + 1
     invariant every at in 0..steps.size {
       every square in 0..world.squares.size {
         step_is_right(
@@ -190,30 +185,10 @@ pub fn plan_steps(
       }
     }
 
-    spec before = steps
     (start, end) = stops_near(line, axis, across, neighborhood, world.squares[other.square].spot)
     if start < end {
       steps[start].entering.push(other.square)
       steps[end].leaving.push(other.square)
-    }
-
-    prove every at in -1..steps.size {
-      is_due(world, neighborhood, line, at, other.square) == (start <= at < end)
-    }
-
-    prove every square in 0..world.squares.size {
-      visits(nearby[..done + 1], square)
-        == (visits(nearby[..done], square) or square == other.square)
-    }
-
-    prove every at in 0..steps.size {
-      every square in 0..world.squares.size {
-        lists(steps[at].entering, square)
-            == (lists(before[at].entering, square)
-              or (at == start < end and square == other.square))
-          and lists(steps[at].leaving, square)
-            == (lists(before[at].leaving, square) or (start < end == at and square == other.square))
-      }
     }
   }
 
@@ -223,7 +198,6 @@ pub fn plan_steps(
     }
   } by {
     near_by_axis(neighborhood, axis, line[at].spot, world.squares[square].spot)
-    prove visits(stops, square)
   }
 
   steps

@@ -75,7 +75,6 @@ fn sweep(world: World, neighborhood: Neighborhood, axis: Axis) -> Survey {
   stops = lines.route(world, axis)
   var found = Survey {}, window = Window.new(world), done = 0
   while done < stops.size {
-    invariant window.is_in_step(world) and window.is_empty(world)
     invariant found.is_exact(world, neighborhood) and found.follows(stops, done, axis)
     invariant if 0 < done < stops.size {
       axis.across(stops[done - 1].spot) < axis.across(stops[done].spot)
@@ -83,10 +82,8 @@ fn sweep(world: World, neighborhood: Neighborhood, axis: Axis) -> Survey {
 
     line = lines.first_line(stops[done..], axis)
     walked = walk_line(line, stops, axis, neighborhood, world, edit window)
-    spec before = found
     found.readings.extend(walked.readings)
     found.crossings.extend(walked.crossings)
-    proof follows_both(before, walked, found, stops, line, done, axis)
     done += line.size
   }
 

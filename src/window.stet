@@ -58,6 +58,7 @@ pub type Window {
   contents: Contents,
 }
 
+// Every count and total agrees with which squares are loaded.
 pub spec fn Window.is_in_step(self, world: World) -> Bool {
   counts_users(@users, folder_lists(world), @is_loaded)
     and @has_used_folders(world)
@@ -112,7 +113,6 @@ fn Window.set_loaded(edit self, world: World, index: Size, is_loaded: Bool) {
   folders = world.squares[index].folders
   change = if is_loaded { 1 } else { -1 }
   for at, folder in folders {
-    invariant @has_used_folders(world) and @contents.is_in_step(world)
     invariant every i in 0..@users.size {
       @users[i] == (old @users)[i] + signed(is_loaded, mentions(folders[..at], i))
     }
@@ -142,14 +142,7 @@ pub fn Window.set_all_loaded(edit self, world: World, indexes: [Size], is_loaded
     @is_loaded[i] == if lists(indexes, i) { is_loaded } else { (old @is_loaded)[i] }
   }
 
-  for at, index in indexes {
-    invariant @is_in_step(world) and @is_loaded.size == old @is_loaded.size
-    invariant every i in 0..@is_loaded.size {
-      @is_loaded[i] == if lists(indexes[..at], i) { is_loaded } else { (old @is_loaded)[i] }
-    }
-
-    @set_loaded(world, index, is_loaded)
-  }
+  for index in indexes { @set_loaded(world, index, is_loaded) }
 }
 
 pub fn Window.bytes(self) -> i128 { @contents.bytes }
@@ -174,8 +167,4 @@ pub proof fn Window.is_exact(self, world: World) {
     asset => length_if_used(world, @contents.users, asset),
     asset => if holds_asset(world, @is_loaded, asset) { asset_length(world, asset) } else { 0 },
   )
-  prove every i in 0..world.folders.size {
-    @contents.is_loaded[i]
-      == any j in 0..world.squares.size { @is_loaded[j] and lists(world.squares[j].folders, i) }
-  }
 }

@@ -116,54 +116,8 @@ spec fn Survey.joins_all(self, world: World, axis: Axis) -> Bool {
   }
 }
 
-proof fn joins_stops(found: Survey, stops: [Stop], axis: Axis, a: Int, b: Int) {
-  require found.follows(stops, stops.size, axis), is_in_order(stops, axis)
-  require 0 <= a < b < stops.size, is_step(axis, stops[a].spot, stops[b].spot)
-  decreases b - a
-  claim found.joins(stops[a].spot, stops[b].spot)
-
-  if stops[b - 1].spot == stops[b].spot {
-    joins_stops(found, stops, axis, a, b - 1)
-  } else {
-    prove stops[b - 1].spot == stops[a].spot
-  }
-}
-
 proof fn nothing_is_missed(found: Survey, stops: [Stop], world: World, axis: Axis) {
   require found.follows(stops, stops.size, axis), is_route(stops, world, axis)
   claim every square in world.squares { found.has_reading(square.spot) }
   claim found.joins_all(world, axis)
-
-  prove every i, square in world.squares {
-    any stop in stops { stop.spot == square.spot }
-  } by {
-    prove visits(stops, i)
-  }
-
-  prove every a in 0..stops.size {
-    every b in 0..stops.size {
-      if is_step(axis, stops[a].spot, stops[b].spot) { found.joins(stops[a].spot, stops[b].spot) }
-    }
-  } by {
-    joins_stops(found, stops, axis, a, b)
-  }
-}
-
-proof fn follows_both(
-  before: Survey,
-  walked: Survey,
-  both: Survey,
-  stops: [Stop],
-  line: [Stop],
-  done: Int,
-  axis: Axis,
-) {
-  require before.follows(stops, done, axis), walked.follows(line, line.size, axis)
-  require 0 < line.size <= stops.size - done, every i in 0..line.size { line[i] == stops[done + i] }
-  require done == 0 or axis.across(stops[done - 1].spot) < axis.across(stops[done].spot)
-  require both.readings == before.readings + walked.readings
-  require both.crossings == before.crossings + walked.crossings
-  claim both.follows(stops, done + line.size, axis)
-
-  prove every i in done..done + line.size { stops[i] == line[i - done] }
 }

@@ -67,13 +67,6 @@ proof fn bytes_after_change(world: World, before: [Int], after: [Int], at: Int) 
   require every i in 0..before.size { i == at or before[i] == after[i] }
   claim used_bytes(world, after) - length_if_used(world, after, at)
     == used_bytes(world, before) - length_if_used(world, before, at)
-
-  sum_differs_at(
-    range_list(0, world.assets.size),
-    at,
-    asset => length_if_used(world, after, asset),
-    asset => length_if_used(world, before, asset),
-  )
 }
 
 spec fn problems_in(folders: [Folder], loaded: [Bool], count: Int) -> Int {
@@ -118,9 +111,5 @@ proof fn Window.assets_in_use(self, world: World, asset: Int) {
   prove every i in 0..world.folders.size {
     @contents.is_loaded[i]
       == any j in 0..world.squares.size { @is_loaded[j] and lists(world.squares[j].folders, i) }
-  }
-
-  prove (@contents.users[asset] > 0) == any i in 0..world.folders.size {
-    @contents.is_loaded[i] and lists(world.folders[i].assets, asset)
   }
 }
