@@ -161,10 +161,4 @@ pub proof fn Window.is_exact(self, world: World) {
   } by {
     @assets_in_use(world, asset)
   }
-
-  sum_same(
-    range_list(0, world.assets.size),
-    asset => length_if_used(world, @contents.users, asset),
-    asset => if holds_asset(world, @is_loaded, asset) { asset_length(world, asset) } else { 0 },
-  )
 }

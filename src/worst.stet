@@ -74,7 +74,6 @@ fn loaded_assets(world: World, neighborhood: Neighborhood, spot: Spot) -> Set<Si
   }
 
   for folder in folders {
-    invariant every each in folders { _rest.has(each) or each < world.folders.size }
     invariant every asset: Size {
       assets.has(asset) == any i, held in world.folders {
         folders.has(i) and not _rest.has(i) and lists(held.assets, asset)
