@@ -18,3 +18,23 @@
 5. A crossing costs just the bytes that I need after it and didn't have before it, and no worse
    crossing is left off the list.
 6. The survey never changes my world.
+
+## Other rules
+
+- Two names are one asset if they lead to the same device and inode. Copies are separate assets.
+- An asset is shown by its real path, relative to the world if it's inside. With hard links, that's
+  the first name that the survey met.
+- Hidden files count. A folder or a link has no length of its own.
+- These can't be measured, and are treated as a broken link is: a loop of links, a folder that can't
+  be read, a pipe, a socket, a device, a path that's too long for the system, a name that vanishes
+  during the survey, and a square that isn't a folder. A link back to a folder above is harmless.
+- A broken link that no square reaches isn't reported.
+- A total that equals the budget is within it. One that's already over is marked over, even if
+  something in it couldn't be measured.
+- A circle loads the squares whose centers are at most the radius from the center of the player's.
+- A crossing is a move between two squares that share a side, so there are none on a diagonal. One
+  that loads nothing isn't listed, and one is unverified if either end has something unmeasured.
+- Ties among spots and crossings go row by row, and among assets by path.
+- Coordinates may have leading zeros, and have to fit in a signed 32-bit number. A world is refused
+  if one doesn't, if two names are the same square, or if it has no squares.
+- The survey isn't a snapshot. If a file is seen at two lengths, the longer one counts.
