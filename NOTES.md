@@ -27,7 +27,9 @@
 - Hidden files count. A folder or a link has no length of its own.
 - These can't be measured, and are treated as a broken link is: a loop of links, a folder that can't
   be read, a pipe, a socket, a device, a path that's too long for the system, a name that vanishes
-  during the survey, and a square that isn't a folder. A link back to a folder above is harmless.
+  during the survey, and a square that isn't a folder.
+- A link back to a folder above isn't a loop, and brings in all that's below that folder. So a link
+  from a square to `..` makes that square reach the whole world, with every broken link in it.
 - A broken link that no square reaches isn't reported.
 - A total that equals the budget is within it. One that's already over is marked over, even if
   something in it couldn't be measured.

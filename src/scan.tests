@@ -15,6 +15,14 @@ fn describe(top: Path) -> List<Text> {
   })
 }
 
+fn stat_of(path: Path) -> io.Stat { io.stat(path) else panic("the test made it") }
+
+// Overrides what the next names lead to, in the order that they're looked up. The fake disk never
+// repeats an inode number or changes a file by itself.
+fn next_looks_find(stats: [io.Stat]) {
+  for stat in stats { Fs.stat_path.answer_next(:ok(stat)) }
+}
+
 test "hard links and symbolic links are one asset, and a copy is another" {
   make_tree([
     "w/shared/tree 50",
@@ -65,6 +73,43 @@ test "a square may be a link, but not a broken one, a file or a locked folder" {
 test "files on two disks are distinct" {
   make_tree(["w/0_0/a 1", "/tmp/b 2", "w/0_0/b -> /tmp/b"])
   expect describe("w") == ["0_0: /tmp/b=2 0_0/a=1"]
+}
+
+test "files on two disks are distinct even if they have one inode number" {
+  make_tree(["w/0_0/a 1", "w/0_0/b 2"])
+  a = stat_of("w/0_0/a")
+  next_looks_find([stat_of("w/0_0"), a, io.Stat { ..a, device: a.device + 1, size: 2 }])
+  expect describe("w") == ["0_0: 0_0/a=1 0_0/b=2"]
+}
+
+test "folders on two disks are distinct even if they have one inode number" {
+  make_tree(["w/0_0/a 1", "w/0_1/b 2"])
+  first = stat_of("w/0_0")
+  next_looks_find([first, io.Stat { ..first, device: first.device + 1 }])
+  expect describe("w") == ["0_0: 0_0/a=1", "0_1: 0_1/b=2"]
+}
+
+test "a file that's seen at several lengths counts at the longest" {
+  make_tree(["w/0_0/a 1", "w/0_0/b = w/0_0/a", "w/0_0/c = w/0_0/a"])
+  lengths = each([9, 5, 1], [5, 9, 1], [1, 5, 9], [9, 1, 5])
+  file = stat_of("w/0_0/a")
+  next_looks_find([stat_of("w/0_0")] + lengths.map(size => io.Stat { ..file, size }))
+  expect describe("w") == ["0_0: 0_0/a=9"]
+}
+
+test "a folder whose name only starts like the world's is outside it" {
+  make_tree(["w2/pack/rock 7", "w2/pack/bad -> gone", "w/0_0/pack -> ../../w2/pack"])
+  expect describe("w") == ["0_0: /here/w2/pack/rock=7 /here/w2/pack/bad?"]
+}
+
+test "paths are relative to where the world really is" {
+  make_tree(["real/0_0/a 1", "w -> real"])
+  expect describe(each("w", "w/", "./real/0_0/..", "/here/real")) == ["0_0: 0_0/a=1"]
+}
+
+test "a link to the folder above makes that square reach the whole world" {
+  make_tree(["w/0_0/up -> ..", "w/9_9/far 2", "w/unused/rock 3", "w/unused/bad -> gone"])
+  expect describe("w") == ["0_0: 9_9/far=2 unused/rock=3 unused/bad?", "9_9: 9_9/far=2"]
 }
 
 test "folders that aren't squares are named" {
