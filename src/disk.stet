@@ -14,6 +14,20 @@ pub type Target =
 
 pub data Entry { path: Text, is_link: Bool = false, target: Target }
 
+// The target says just what the system did. A file has its full length, and only a regular file or
+// a folder can be measured.
+spec fn Target.agrees_with(self, stat: io.Stat) -> Bool {
+  match self {
+    :file(identity, length) => stat.kind == :file and identity.is_of(stat) and length == stat.size
+    :folder(identity) => stat.kind == :folder and identity.is_of(stat)
+    :unmeasurable(_) => stat.kind != :file and stat.kind != :folder
+  }
+}
+
+spec fn Identity.is_of(self, stat: io.Stat) -> Bool {
+  @device == stat.device and @inode == stat.inode
+}
+
 // Every path here is one that the system resolved, plus a name from a listing. Following links
 // wherever they lead is the point of the survey.
 fn to_path(path: Str) -> Path { system.any_path(path) }
@@ -22,6 +36,18 @@ pub fn join(folder: Str, name: Str) -> Text { "{folder.trim_suffix("/")}/{name}"
 
 // Describes what `path` leads to, following links.
 pub fn look_up(path: Str) -> Entry {
+  claim result.path == path
+
+  // Nothing is measured unless the system answered, for the link's target if it's a link.
+  claim result.target is :unmeasurable(_)
+    or if result.is_link {
+      any io.stat(_) returned found { found is some(stat) and result.target.agrees_with(stat) }
+    } else {
+      any io.stat_no_follow(_) returned found {
+        found is some(stat) and result.target.agrees_with(stat)
+      }
+    }
+
   found = io.stat_no_follow(to_path(path)) catch e {
     return Entry { path, target: :unmeasurable(explain(e.reason)) }
   }
@@ -35,6 +61,12 @@ pub fn look_up(path: Str) -> Entry {
 
 // Looks up everything in a folder, in order of name. If it can't be listed, the one entry says so.
 pub fn look_inside(folder: Str) -> List<Entry> {
+  claim io.list_names.calls.size == 1
+  claim if io.list_names failed _ { result.size == 1 and result[0].target is :unmeasurable(_) }
+  claim every io.list_names(_) returned names {
+    result.size == names.size and every i, name in names { result[i].path == join(folder, name) }
+  }
+
   names = io.list_names(to_path(folder)) catch e {
     return [Entry { path: folder, target: :unmeasurable("can't be listed: {explain(e.reason)}") }]
   }
@@ -62,6 +94,8 @@ fn broken(link: Str, reason: system.FsError) -> Target {
 }
 
 fn target_of(stat: io.Stat) -> Target {
+  claim result.agrees_with(stat)
+
   identity = Identity { device: stat.device, inode: stat.inode }
   match stat.kind {
     :file => :file(identity, stat.size)  // The length, and not the blocks that are allocated.

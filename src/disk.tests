@@ -36,3 +36,14 @@ test "a pipe, a locked folder and a name that has gone can't be measured" {
     == [:unmeasurable("can't be listed: access is denied")]
   expect look_up("/here/gone").target == :unmeasurable("removed during the survey")
 }
+
+test "a socket or a device can't be measured" {
+  io.save("tree", "")
+  stat = io.stat("tree") else panic("the test made it")
+  kind = each(system.FileKind.socket, :char_device, :block_device, :unknown)
+  expect target_of(io.Stat { ..stat, kind }) == :unmeasurable("not a regular file or a folder")
+}
+
+test "a link that vanishes while it's being followed is broken" {
+  expect follow("/here/gone") == :unmeasurable("broken link: no such file or folder")
+}

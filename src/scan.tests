@@ -130,6 +130,16 @@ test "whatever call fails, a square isn't passed as complete with an asset missi
     "w/0_0/pack -> ../pack",
     "w/0_0/a -> ../pack/tree",
   ])
+  expect_no_silent_loss(57)
+}
+
+test "whatever call fails, an asset that only one link leads to isn't lost silently" {
+  make_tree(["w/pack/tree 50", "w/rock 7", "w/0_0/pack -> ../pack", "w/0_0/a -> ../rock"])
+  expect_no_silent_loss(57)
+}
+
+// Scans w again and again, failing each disk call in turn.
+fn expect_no_silent_loss(total: Int) {
   var incomplete_count = 0
   for call in 0..60 {
     Fs.failing_calls = [call]
@@ -137,9 +147,10 @@ test "whatever call fails, a square isn't passed as complete with an asset missi
     if has_problem(found, found.squares) {
       incomplete_count += 1
     } else {
-      expect length_of(found, assets_in(found, found.squares)) == 57
+      expect length_of(found, assets_in(found, found.squares)) == total
     }
   }
 
   expect incomplete_count >= 10  // The failures did reach the lookups.
+  expect Fs.failing_calls != []  // The last one came too late, so every call had its turn.
 }
