@@ -36,7 +36,8 @@
 - A circle loads the squares whose centers are at most the radius from the center of the player's.
 - A crossing is a move between two squares that share a side, so there are none on a diagonal. One
   that loads nothing isn't listed, and one is unverified if either end has something unmeasured.
-- Ties among spots and crossings go row by row, and among assets by path.
+- Ties among spots go row by row, and among assets by path. Ties among crossings go row by row, by
+  the square that they leave, and from one square in the order left, right, up, down on the map.
 - Coordinates may have leading zeros, and have to fit in a signed 32-bit number. A world is refused
   if one doesn't, if two names are the same square, or if it has no squares.
 - The survey isn't a snapshot. If a file is seen at two lengths, the longer one counts.

@@ -13,6 +13,12 @@ fn refusal(message: Str) -> CommandResult {
   CommandResult { exit_code: 2, stderr: "heaviest-spot: {message}\n" }
 }
 
+// Returns the lines under a title in the report, without their indentation.
+fn section(result: CommandResult, title: Str) -> List<Text> {
+  (_, some(rest)) = result.stdout.cut_text("\n{title}\n") else return []
+  rest.cut_text("\n\n").0.lines().map(line => "{line.trim()}")
+}
+
 const street: List<Str> = [
   "w/shared/tree 300",
   "w/0_0/tree -> ../shared/tree",
@@ -143,5 +149,42 @@ test "a bad option is refused" with scenarios {
   with_world(street, () => {
     result = run_command("w {options}")
     expect result.exit_code == 2 and result.stdout == ""
+  })
+}
+
+test "equal spots go row by row, and equal assets by path" with scenarios {
+  tree: List<Str> = [
+    "w/0_1/z 5",
+    "w/0_1/deep/a 5",
+    "w/1_0/link -> ../0_1",
+    "w/-1_10/link -> ../0_1",
+    "w/0_2/link -> ../0_1",
+  ]
+  with_world(tree, () => {
+    expect section(run_command("w -r 0 -b 10 --top 3 --assets 1"), "Heaviest spots") == [
+      "1_0: 10 B, within budget by 0 B",
+      "5 B  50%  0_1/deep/a",
+      "5 B  50%  (1 more)",
+      "0_1: 10 B, within budget by 0 B",
+      "5 B  50%  0_1/deep/a",
+      "5 B  50%  (1 more)",
+      "0_2: 10 B, within budget by 0 B",
+      "5 B  50%  0_1/deep/a",
+      "5 B  50%  (1 more)",
+    ]
+  })
+}
+
+test "equal crossings go row by row, and then left, right, up and down" with scenarios {
+  with_world(["w/1_0/a 5", "w/0_1/a 5", "w/1_1/a 5", "w/2_1/a 5", "w/1_2/a 5"], () => {
+    expect section(run_command("w -r 0 -b 5 --top 7 --assets 0"), "Worst crossings") == [
+      "1_0 -> 1_1: 5 B to load",
+      "0_1 -> 1_1: 5 B to load",
+      "1_1 -> 0_1: 5 B to load",
+      "1_1 -> 2_1: 5 B to load",
+      "1_1 -> 1_0: 5 B to load",
+      "1_1 -> 1_2: 5 B to load",
+      "2_1 -> 1_1: 5 B to load",
+    ]
   })
 }

@@ -2,9 +2,39 @@
 import ./fresh_count { is_near, is_needed, lists }
 import ./neighborhood { Neighborhood }
 import ./survey { Crossing, Reading }
-import ./world { Spot, World }
+import ./world { Asset, Spot, World }
 
-// Returns the heaviest first. Ties stay in their order.
+spec fn is_earlier(a: Spot, b: Spot) -> Bool { a.y < b.y or (a.y == b.y and a.x < b.x) }
+
+spec fn spot_outranks(a: Reading, b: Reading) -> Bool {
+  a.bytes > b.bytes or (a.bytes == b.bytes and is_earlier(a.spot, b.spot))
+}
+
+spec fn crossing_outranks(a: Crossing, b: Crossing) -> Bool {
+  if a.new_bytes != b.new_bytes { return a.new_bytes > b.new_bytes }
+  if a.origin != b.origin { return is_earlier(a.origin, b.origin) }
+
+  // From one square, the order is left, right, up, down.
+  (a_is_sideways, b_is_sideways) = (a.destination.y == a.origin.y, b.destination.y == b.origin.y)
+  if a_is_sideways != b_is_sideways {
+    a_is_sideways
+  } else {
+    is_earlier(a.destination, b.destination)
+  }
+}
+
+spec fn is_longest_first(world: World, assets: [Size]) -> Bool {
+  every i in 1..assets.size {
+    (first, second) = (world.assets.get(assets[i - 1]), world.assets.get(assets[i]))
+    if first is some(a) and second is some(b) { not asset_outranks(b, a) }
+  }
+}
+
+spec fn asset_outranks(a: Asset, b: Asset) -> Bool {
+  a.length > b.length or (a.length == b.length and a.path < b.path)
+}
+
+// Returns the heaviest first. Ties go row by row.
 pub fn spots(readings: [Reading], count: Size) -> List<Reading> {
   claim result.size == min(count, readings.size) and every listed in result { readings.has(listed) }
   claim every i in 1..result.size { result[i - 1].bytes >= result[i].bytes }
@@ -12,7 +42,13 @@ pub fn spots(readings: [Reading], count: Size) -> List<Reading> {
     result.has(reading) or every listed in result { listed.bytes >= reading.bytes }
   }
 
-  var ranked = readings.sorted_by(reading => -reading.bytes)
+  // Ties go row by row, both in the list and for its last place.
+  claim every i in 1..result.size { not spot_outranks(result[i], result[i - 1]) }
+  claim every reading in readings {
+    result.has(reading) or every listed in result { not spot_outranks(reading, listed) }
+  }
+
+  var ranked = readings.sorted_by(reading => (-reading.bytes, reading.spot.y, reading.spot.x))
   ranked.truncate(count)
   ranked
 }
@@ -29,14 +65,25 @@ pub fn crossings(all: [Crossing], count: Size) -> List<Crossing> {
     }
   }
 
+  claim every listed in result { listed.new_bytes > 0 }
+  claim every i in 1..result.size { not crossing_outranks(result[i], result[i - 1]) }
+  claim every crossing in all {
+    result.has(crossing) or every listed in result { not crossing_outranks(crossing, listed) }
+  }
+
   var ranked = all.filter(crossing => crossing.new_bytes > 0)
-  ranked.sort_by(crossing => (-crossing.new_bytes, crossing.origin.y, crossing.origin.x))
+  ranked.sort_by(crossing => {
+    (from, to) = (crossing.origin, crossing.destination)
+    (-crossing.new_bytes, from.y, from.x, to.y != from.y, to.y, to.x)
+  })
+
   ranked.truncate(count)
   ranked
 }
 
 // Returns the indexes of the assets that are loaded at `spot`, longest first.
 pub fn assets_at(world: World, neighborhood: Neighborhood, spot: Spot) -> List<Size> {
+  claim is_longest_first(world, result)
   claim every asset: Size {
     result.has(asset) == is_needed(world, neighborhood, spot, asset)
   }
@@ -46,6 +93,7 @@ pub fn assets_at(world: World, neighborhood: Neighborhood, spot: Spot) -> List<S
 
 // Returns the indexes of the assets that the crossing has to load, longest first.
 pub fn new_assets(world: World, neighborhood: Neighborhood, crossing: Crossing) -> List<Size> {
+  claim is_longest_first(world, result)
   claim every asset: Size {
     result.has(asset)
       == (is_needed(world, neighborhood, crossing.destination, asset)
@@ -87,6 +135,7 @@ fn loaded_assets(world: World, neighborhood: Neighborhood, spot: Spot) -> Set<Si
 }
 
 fn longest_first(world: World, assets: Set<Size>) -> List<Size> {
+  claim is_longest_first(world, result)
   claim every asset: Size { result.has(asset) == assets.has(asset) }
 
   assets.keys().sorted_by(asset => (-world.assets[asset].length, world.assets[asset].path[..]))
