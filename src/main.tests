@@ -188,3 +188,59 @@ test "equal crossings go row by row, and then left, right, up and down" with sce
     ]
   })
 }
+
+test "everything that couldn't be measured is listed, in order of path" with scenarios {
+  tree: List<Str> = [
+    "w/0_0/c -> gone",
+    "w/0_0/b/inner -> gone",
+    "w/0_0/a -> lost",
+    "w/0_0/pack -> ../pack",
+    "w/0_1/pack -> ../pack",
+    "w/pack/bad -> gone",
+    "w/0_2 5",
+  ]
+  with_world(tree, () => {
+    expect section(run_command("w -r 0 -b 9 --top 1 --assets 1"), "Couldn't be measured") == [
+      "0_0/a: broken link to lost: no such file or folder",
+      "0_0/b/inner: broken link to gone: no such file or folder",
+      "0_0/c: broken link to gone: no such file or folder",
+      "0_2: a square has to be a folder",
+      "pack/bad: broken link to gone: no such file or folder",
+    ]
+  })
+}
+
+test "a broken square is listed once, even if another square links to the world" with scenarios {
+  with_world(["w/0_0/up -> ..", "w/9_9 -> gone"], () => {
+    expect section(run_command("w -r 0 -b 9"), "Couldn't be measured")
+      == ["9_9: broken link to gone: no such file or folder"]
+  })
+}
+
+test "five spots and three assets are listed unless more are asked for" with scenarios {
+  tree: List<Str> = ["w/0_0/a 4", "w/0_0/b 3", "w/0_0/c 2", "w/0_0/d 1"]
+  with_world(tree + ["w/1_0/", "w/2_0/", "w/3_0/", "w/4_0/", "w/5_0/"], () => {
+    expect section(run_command("w -r 0 -b 10"), "Heaviest spots") == [
+      "0_0: 10 B, within budget by 0 B",
+      "4 B  40%  0_0/a",
+      "3 B  30%  0_0/b",
+      "2 B  20%  0_0/c",
+      "1 B  10%  (1 more)",
+      "1_0: 0 B, within budget by 10 B",
+      "2_0: 0 B, within budget by 10 B",
+      "3_0: 0 B, within budget by 10 B",
+      "4_0: 0 B, within budget by 10 B",
+    ]
+  })
+}
+
+test "the heading gives the options, and every folder that isn't a square" with scenarios {
+  with_world(["w/0_0/", "w/0-1 -> 0_0", "w/shared/"], () => {
+    expect run_command("w -r 2 -b 1.5K --shape circle").stdout.lines()[..4] == [
+      "World:   1 square, 0 distinct assets, 0 B",
+      "Radius:  2 (circle)",
+      "Budget:  1.5 KiB (1,536 bytes)",
+      "Folders that aren't squares: 0-1, shared",
+    ]
+  })
+}

@@ -5,7 +5,7 @@ import ./heat_map
 import ./neighborhood { Neighborhood }
 import ./scan { Scan }
 import ./survey { Reading, Survey }
-import ./world { World }
+import ./world { Problem, World }
 import ./worst
 
 pub data Request {
@@ -73,6 +73,9 @@ fn heaviest_spots(world: World, survey: Survey, request: Request) -> List<Text> 
 }
 
 fn standing(reading: Reading, budget: Budget) -> Text {
+  claim result.starts_with("within") == (reading.bytes <= budget and not reading.is_incomplete)
+  claim result.starts_with("over") == (reading.bytes > budget)
+
   match judge(reading, budget) {
     :within => "within budget by {size(budget - reading.bytes)}"
     :unverified => "unverified"
@@ -118,13 +121,32 @@ fn share(bytes: i128, total: i128, label: Str) -> Text {
 }
 
 fn problems(world: World) -> List<Text> {
-  var lines = List<Text>()
-  for folder in world.folders {
-    for problem in folder.problems { lines.push("  {problem.path}: {problem.reason}") }
+  claim every folder in world.folders {
+    every problem in folder.problems { result.has(problem_line(problem)) }
   }
 
-  lines.sorted()
+  var lines = Set<Text>()
+  for done, folder in world.folders {
+    invariant every earlier in world.folders[..done] { are_listed(earlier.problems, lines) }
+
+    spec before = lines
+    for at, problem in folder.problems {
+      invariant are_listed(folder.problems[..at], lines)
+        and every line in before { lines.has(line) }
+
+      // A square that's a broken link is found twice if another square links to the whole world.
+      _ = lines.add(problem_line(problem))
+    }
+  }
+
+  lines.keys().sorted()
 }
+
+spec fn are_listed(found: [Problem], lines: Set<Text>) -> Bool {
+  every problem in found { lines.has(problem_line(problem)) }
+}
+
+fn problem_line(problem: Problem) -> Text { "  {problem.path}: {problem.reason}" }
 
 fn summary(survey: Survey, budget: Budget) -> Text {
   over = count(survey, budget, :over)
