@@ -154,3 +154,79 @@ fn expect_no_silent_loss(total: Int) {
   expect incomplete_count >= 10  // The failures did reach the lookups.
   expect Fs.failing_calls != []  // The last one came too late, so every call had its turn.
 }
+
+// A generated tree has these folders, with two names in each. The first three are squares.
+const sample_folders: List<Str> = ["w/0_0", "w/0_1", "w/1_0", "w/0_0/sub", "w/pack", "outside"]
+
+type FolderNumber = Int where 0 <= it < 6
+type Slot = Int where 0 <= it < 12  // a name in the folder `slot / 2`
+type Filling = file | nothing | folder_link(FolderNumber) | link(Slot) | hard_link(Slot) | pipe
+
+fn slot_path(slot: Slot) -> Text { "/here/{sample_folders[slot / 2]}/name{slot}" }
+
+// Each file's length is a different power of two, so a total shows which ones were counted.
+fn make_sample(slots: [Filling; 12]) {
+  for folder in sample_folders { make_tree(["{folder}/"]) }
+  for slot in 0..12 {
+    if slots[slot] == :file { make_tree(["{slot_path(slot)} {1 << slot}"]) }
+  }
+
+  for slot in 0..12 {
+    path = slot_path(slot)
+    match slots[slot] {
+      :file | :nothing => {}
+      :folder_link(folder) => make_tree(["{path} -> /here/{sample_folders[folder]}"])
+      :link(other) => make_tree(["{path} -> {slot_path(other)}"])
+      :hard_link(other) => if slots[other] == :file { make_tree(["{path} = {slot_path(other)}"]) }
+      :pipe => file_details.make_pipe(system.any_path(path), 0o600)
+    }
+  }
+}
+
+type Ending = at_file(Slot) | at_folder(FolderNumber) | absent | unmeasurable
+
+// Works out where a name leads from the description alone, without the disk.
+fn ending(slots: [Filling; 12], slot: Slot, links_followed: Int = 0) -> Ending {
+  match slots[slot] {
+    :file => :at_file(slot)
+    :nothing => :absent
+    :folder_link(folder) => :at_folder(folder)
+    :hard_link(other) => if slots[other] == :file { :at_file(other) } else { :absent }
+    :pipe => :unmeasurable
+    :link(_) if links_followed > slots.size => :unmeasurable
+    :link(other) => match ending(slots, other, links_followed + 1) {
+      :absent => :unmeasurable
+      found => found
+    }
+  }
+}
+
+// Returns the total length of the files below a folder, and how many names can't be measured.
+fn count_by_hand(slots: [Filling; 12], start: FolderNumber) -> (Int, Int) {
+  var folders = Set.of([Int(start)]), files = Set<Int>(), problems = Set<Int>()
+  for _ in sample_folders {
+    if folders.has(0) { _ = folders.add(3) }  // 0_0 holds sub.
+    for slot in 0..12 {
+      if not folders.has(slot / 2) { continue }
+      match ending(slots, slot) {
+        :at_file(file) => _ = files.add(file)
+        :at_folder(folder) => _ = folders.add(folder)
+        :unmeasurable => _ = problems.add(slot)
+        :absent => {}
+      }
+    }
+  }
+
+  (files.keys().sum(file => 1 << file), problems.size)
+}
+
+test "each square reaches what a count by hand does, whatever the links" (slots: [Filling; 12]) {
+  make_sample(slots)
+  found = scan("w").world
+  expect found.squares.map(square => square.spot.name()) == ["0_0", "0_1", "1_0"]
+  for i in 0..3 {
+    square = found.squares[i]
+    problem_count = square.folders.sum(folder => found.folders[folder].problems.size)
+    expect (length_of(found, assets_in(found, [square])), problem_count) == count_by_hand(slots, i)
+  }
+}

@@ -29,6 +29,12 @@ expect_text '3 squares, 1 distinct asset, 8.0 GiB'
 survey 1 w -r 1 -b 8589934591
 expect_text '3 over budget'
 
+# A length doesn't have to fit in 32 bits, or even in 40.
+mkdir -p huge/0_0
+truncate -s $(((1 << 41) + 1)) huge/0_0/terrain
+survey 1 huge -r 0 -b 2T
+expect_text '(2,199,023,255,553 bytes), over budget by 1 B'
+
 # The world itself may be a link, and links between folders may form a cycle.
 ln -s w linked
 ln -s . w/0_0/self
@@ -50,6 +56,25 @@ for make in 'ln -s gone' 'ln -s bad' 'ln -s /dev/zero' mkfifo; do
   expect_text '0 over budget, 2 unverified, 1 within'
   rm w/0_0/bad
 done
+
+# A folder of 20,000 files, at the end of a chain of 300 links, is counted in full.
+mkdir -p big/0_0 big/p300
+ln -s ../p0 big/0_0/next
+for i in $(seq 0 299); do
+  mkdir "big/p$i"
+  ln -s "../p$((i + 1))" "big/p$i/next"
+done
+(cd big/p300 && truncate -s 1 $(seq 20000))
+survey 0 big -r 0 -b 20000
+expect_text '0_0: 19.5 KiB (20,000 bytes), within budget by 0 B'
+
+# A path that's too long for the system can't be measured.
+long=$(printf '%0250d' 0)
+mkdir -p "deep/0_0/$(for i in $(seq 17); do printf '%s/' "$long"; done)"
+survey 1 deep -r 0 -b 1T
+expect_text 'the path is too long'
+expect_text '0 over budget, 1 unverified, 0 within'
+rm -r deep
 
 # A report that's lost isn't a pass.
 code=0
