@@ -2,7 +2,10 @@
 import cores
 import io
 import ./disk { Entry, Identity }
+import ./fresh_count { lists }
 import ./world { Asset, Folder, Problem, Spot, Square, World }
+
+part proofs/scan
 
 const folders_per_batch = 512
 
@@ -134,9 +137,21 @@ fn Catalog.relative(self, path: Str) -> Text { path.trim_prefix(disk.join(@root,
 
 // Returns `start` and every folder below it, once each, even if links form a cycle.
 fn reachable(subfolders: [List<Size>], start: Size) -> List<Size> {
+  claim is_all_below(result, subfolders, start)
+
   var found: List<Size> = [start], seen = Set.of(found), done = 0
   while done < found.size {
-    for folder in subfolders[found[done]] {
+    invariant grows_from(found, subfolders, start) and has_subfolders(found, subfolders, done)
+    invariant every folder: Size { seen.has(folder) == lists(found, folder) }
+
+    children = subfolders[found[done]]
+    spec parent = found[done]
+    for at, folder in children {
+      invariant done < found.size and found[done] == parent
+      invariant grows_from(found, subfolders, start) and has_subfolders(found, subfolders, done)
+      invariant every other: Size { seen.has(other) == lists(found, other) }
+      invariant every child in children[..at] { seen.has(child) }
+
       if seen.add(folder) { found.push(folder) }
     }
 
