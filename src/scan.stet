@@ -1,7 +1,8 @@
 // Reads a world from its folder. Each folder is listed once, however many squares link to it.
 import cores
 import io
-import ./disk { Entry, Identity }
+import ./disk { Entry, Identity, Target }
+import ./findings { Place, Sighting, are_the_files, sees_file, sees_folder, sees_problem }
 import ./fresh_count { lists }
 import ./world { Asset, Folder, Problem, Spot, Square, World }
 
@@ -19,6 +20,9 @@ pub fn scan(top: Path) -> Scan {
   var catalog = Catalog { root }, names = Map<Spot, Text>(), homes = List<(Spot, Size)>()
   var other_folders = List<Text>()
   for name in io.list_names(top) {
+    invariant catalog.is_in_step() and catalog.has_queued_the_rest([])
+    invariant every spot: Spot { catalog.places.has(:square(spot)) == names.has(spot) }
+
     entry = disk.look_up(disk.join(root, name))
     spot = world.parse_spot(name) else {
       if entry.target is :folder(_) { other_folders.push(name) }
@@ -27,7 +31,7 @@ pub fn scan(top: Path) -> Scan {
 
     if names.get(spot) is some(first) { fail ScanError.same_square(first, name) }
     names[spot] = name
-    homes.push((spot, catalog.add_square(entry)))
+    homes.push((spot, catalog.add_square(spot, entry)))
   }
 
   if homes.is_empty() { fail ScanError.no_squares }
@@ -50,12 +54,27 @@ type Catalog {
   asset_indexes: Map<Identity, Size> = Map(),
   folder_indexes: Map<Identity, Size> = Map(),
   unlisted: List<(Size, Text)> = [],  // the index and path of each folder that's still to be listed
+
+  // These are only for claims.
+  listed: ProofOnly<List<Place>> = proof_only([]),
+  sightings: ProofOnly<List<Sighting>> = proof_only([]),
+  files: ProofOnly<List<Identity>> = proof_only([]),  // by asset
+  places: ProofOnly<List<Place>> = proof_only([]),    // by folder
 }
 
 // Returns the index of a folder that holds just the square's entry. That way a square can be a
 // link, and if it's broken, that's a problem in the square like any other.
-fn Catalog.add_square(edit self, entry: Entry) -> Size {
-  home = @new_folder()
+fn Catalog.add_square(edit self, spot: Spot, entry: Entry) -> Size {
+  proved require @is_in_step(), @has_queued_the_rest([]), not @places.has(:square(spot))
+  claim @is_in_step() and @has_queued_the_rest([])
+  claim result == old @places.size and (old @places + [:square(spot)]).is_prefix_of(@places)
+  claim every i in result + 1..@places.size { @places[i] is :folder(_) }
+  claim @sightings.size == old @sightings.size + 1 and (old @sightings).is_prefix_of(@sightings)
+  claim @sightings[old @sightings.size].place == :square(spot)
+  claim @sightings[old @sightings.size].target is :unmeasurable(_)
+    or (entry.target is :folder(_) and @sightings[old @sightings.size].target == entry.target)
+
+  home = @new_folder(:square(spot))
   if entry.target is :file(_, _) {
     @add_problem(home, entry.path, "a square has to be a folder")
   } else {
@@ -68,33 +87,112 @@ fn Catalog.add_square(edit self, entry: Entry) -> Size {
 // System calls take most of a survey's time, so they're spread over the cores, a batch of folders
 // at a time. The results are added in order, so the report is the same in every run.
 fn Catalog.list_all(edit self) {
+  proved require @is_in_step(), @has_queued_the_rest([])
+  claim @is_in_step() and @extends(old self)
+  claim every place in @places {
+    if place is :folder(_) { @listed.has(place) }
+  }
+
   while not @unlisted.is_empty() {
+    invariant @is_in_step() and @extends(old self) and @has_queued_the_rest([])
+
     level = replace(edit @unlisted, [])
-    for batch in level.chunks(folders_per_batch) {
-      listings = cores.map(batch, ((_, path)) => disk.look_inside(path))
-      for i, (folder, _) in batch {
-        for entry in listings[i] { @add(folder, entry) }
-      }
+    for start in 0..level.size by folders_per_batch {
+      invariant @is_in_step()
+        and @extends(old self)
+        and @has_queued_the_rest(level[min(start, level.size)..])
+      invariant are_folders(level, @places)
+
+      @list_batch(level[start..].first_items(folders_per_batch))
     }
   }
 }
 
+fn Catalog.list_batch(edit self, batch: [(Size, Text)]) {
+  proved require @is_in_step(), are_folders(batch, @places)
+  claim @is_in_step() and @extends(old self) and @queues_new_folders(old self)
+  claim every (folder, _) in batch { @listed.has(@places[folder]) }
+
+  listings = cores.map(batch, ((_, path)) => disk.look_inside(path))
+  for i, (folder, _) in batch {
+    invariant @is_in_step() and @extends(old self) and @queues_new_folders(old self)
+    invariant every (done, _) in batch[..i] { @listed.has(@places[done]) }
+
+    @add_listing(folder, listings[i])
+  }
+}
+
+fn Catalog.add_listing(edit self, folder: Size, entries: [Entry]) {
+  proved require @is_in_step(), folder < @places.size, @places[folder] is :folder(_)
+  claim @is_in_step() and @extends(old self) and @queues_new_folders(old self)
+  claim @listed == old @listed + [@places[folder]]
+
+  // Every entry is recorded, in this folder.
+  claim are_sightings_of(@sightings[old @sightings.size..], @places[folder], entries)
+
+  for done, entry in entries {
+    invariant @is_in_step()
+      and @extends(old self)
+      and @queues_new_folders(old self)
+      and @listed == old @listed
+    invariant are_sightings_of(@sightings[old @sightings.size..], @places[folder], entries[..done])
+
+    @add(folder, entry)
+  }
+
+  @listed = proof_only(@listed + [@places[folder]])
+}
+
 fn Catalog.add(edit self, parent: Size, entry: Entry) {
+  proved require @is_in_step(), parent < @folders.size
+  claim @is_in_step()
+    and @extends(old self)
+    and @queues_new_folders(old self)
+    and @listed == old @listed
+  claim are_sightings_of(@sightings[old @sightings.size..], @places[parent], [entry])
+  claim Entry.real_path failed _ or @sightings[old @sightings.size].target == entry.target
+
   {
     match entry.target {
-      :file(identity, length) => {
-        asset = @index_of_asset(entry, identity, length)
-        @folders[parent].assets.push(asset)
-      }
-      :folder(identity) => {
-        folder = @index_of_folder(entry, identity)
-        @subfolders[parent].push(folder)
-      }
+      :file(identity, length) => @add_file(parent, entry, identity, length)
+      :folder(identity) => @add_folder(parent, entry, identity)
       :unmeasurable(reason) => @add_problem(parent, entry.path, reason)
     }
   } catch e {
     @add_problem(parent, entry.path, "can't be resolved: {disk.explain(e.reason)}")
   }
+}
+
+fn Catalog.add_file(edit self, parent: Size, entry: Entry, identity: Identity, length: Int) {
+  proved require @is_in_step(), parent < @folders.size
+  claim if fails { identical(self, old self) }
+  claim if succeeds { @is_in_step() }
+
+  asset = @index_of_asset(entry, identity, length)
+  @folders[parent].assets.push(asset)
+  @sightings =
+    proof_only(@sightings + [Sighting { place: @places[parent], target: :file(identity, length) }])
+}
+
+fn Catalog.add_folder(edit self, parent: Size, entry: Entry, identity: Identity) {
+  proved require @is_in_step(), parent < @folders.size
+  claim if fails { identical(self, old self) }
+  claim if succeeds { @is_in_step() }
+
+  folder = @index_of_folder(entry, identity)
+  @subfolders[parent].push(folder)
+  @sightings =
+    proof_only(@sightings + [Sighting { place: @places[parent], target: :folder(identity) }])
+}
+
+fn Catalog.add_problem(edit self, parent: Size, path: Str, reason: Str) {
+  proved require @is_in_step(), parent < @folders.size
+  claim @is_in_step()
+
+  problem = Problem { path: @relative(path), reason }
+  @folders[parent].problems.push(problem)
+  @sightings =
+    proof_only(@sightings + [Sighting { place: @places[parent], target: :unmeasurable(reason) }])
 }
 
 fn Catalog.index_of_asset(edit self, entry: Entry, identity: Identity, length: Int) -> Size {
@@ -107,6 +205,7 @@ fn Catalog.index_of_asset(edit self, entry: Entry, identity: Identity, length: I
   index = @assets.size
   @assets.push(Asset { path: @relative(entry.real_path()), length })
   @asset_indexes[identity] = index
+  @files = proof_only(@files + [identity])
   index
 }
 
@@ -115,21 +214,17 @@ fn Catalog.index_of_folder(edit self, entry: Entry, identity: Identity) -> Size 
 
   // With the real path, a chain of links between folders doesn't reach the system's limit on links.
   path = entry.real_path()
-  index = @new_folder()
+  index = @new_folder(:folder(identity))
   @folder_indexes[identity] = index
   @unlisted.push((index, path))
   index
 }
 
-fn Catalog.new_folder(edit self) -> Size {
+fn Catalog.new_folder(edit self, place: Place) -> Size {
   @folders.push(Folder {})
   @subfolders.push([])
+  @places = proof_only(@places + [place])
   @folders.size - 1
-}
-
-fn Catalog.add_problem(edit self, folder: Size, path: Str, reason: Str) {
-  problem = Problem { path: @relative(path), reason }
-  @folders[folder].problems.push(problem)
 }
 
 // A path outside the world stays absolute.
