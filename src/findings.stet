@@ -1,7 +1,8 @@
 // What a scan saw on the disk, with no indexes or counts. Only claims use this, and it's never
 // stored.
 import ./disk { Identity, Target }
-import ./world { Asset, Spot }
+import ./fresh_count { reaches_asset, reaches_problem }
+import ./world { Asset, Spot, Square, World }
 
 // Where a name was found. A square's place has one name in it, which is the square's own.
 pub type Place = square(Spot) | folder(Identity)
@@ -39,5 +40,64 @@ pub spec fn are_the_files(assets: [Asset], files: [Identity], sightings: [Sighti
     }
     and every i in 0..files.size {
       any seen in sightings { seen.target == :file(files[i], assets[i].length) }
+    }
+}
+
+pub spec data Findings {
+  sightings: List<Sighting>,
+  listed: List<Place>,    // the folders whose listings are among the sightings
+  files: List<Identity>,  // by asset
+}
+
+// Whether going into at most `depth` folders, or links to them, leads from a square to `place`.
+pub spec fn leads_within(sightings: [Sighting], spot: Spot, place: Place, depth: Int) -> Bool {
+  decreases depth
+
+  place == :square(spot)
+    or (depth > 0 and any seen in sightings {
+      seen.target is :folder(found)
+        and place == :folder(found)
+        and leads_within(sightings, spot, seen.place, depth - 1)
+    })
+}
+
+pub spec data Depth { folders: Int }
+
+pub spec fn leads_to(sightings: [Sighting], spot: Spot, place: Place) -> Bool {
+  any depth: Depth { leads_within(sightings, spot, place, depth.folders) }
+}
+
+pub spec fn leads_to_file(sightings: [Sighting], spot: Spot, file: Identity) -> Bool {
+  any seen in sightings {
+    leads_to(sightings, spot, seen.place) and seen.target is :file(found, _) and found == file
+  }
+}
+
+pub spec fn leads_to_problem(sightings: [Sighting], spot: Spot) -> Bool {
+  any seen in sightings {
+    leads_to(sightings, spot, seen.place) and seen.target is :unmeasurable(_)
+  }
+}
+
+// The square has just the assets that it leads to, and a problem just if it leads to one.
+pub spec fn Findings.match_square(self, world: World, square: Square) -> Bool {
+  reaches_problem(world, square) == leads_to_problem(@sightings, square.spot)
+    and every asset, file in @files {
+      reaches_asset(world, square, asset) == leads_to_file(@sightings, square.spot, file)
+    }
+}
+
+pub spec fn Findings.match_world(self, world: World) -> Bool {
+  are_the_files(world.assets, @files, @sightings)
+    and every square in world.squares { @match_square(world, square) }
+}
+
+// Each square was looked up, and every folder that was seen was listed.
+pub spec fn Findings.are_complete(self, world: World) -> Bool {
+  every square in world.squares {
+    any seen in @sightings { seen.place == :square(square.spot) }
+  }
+    and every seen in @sightings {
+      if seen.target is :folder(found) { @listed.has(:folder(found)) }
     }
 }

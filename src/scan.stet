@@ -2,7 +2,10 @@
 import cores
 import io
 import ./disk { Entry, Identity, Target }
-import ./findings { Place, Sighting, are_the_files, sees_file, sees_folder, sees_problem }
+import ./findings {
+  Depth, Findings, Place, Sighting, are_the_files, leads_to, leads_within, sees_file, sees_folder,
+  sees_problem,
+}
 import ./fresh_count { lists }
 import ./world { Asset, Folder, Problem, Spot, Square, World }
 
@@ -13,15 +16,48 @@ const folders_per_batch = 512
 pub type ScanError = no_squares | same_square(first: Text, second: Text)
 
 // `other_folders` names those at the top that aren't squares, so that a misspelled one is noticed.
-pub data Scan { world: World, other_folders: List<Text> }
+pub data Scan { world: World, other_folders: List<Text>, findings: ProofOnly<Findings> }
 
 pub fn scan(top: Path) -> Scan {
+  claim if succeeds {
+    result.findings.match_world(result.world) and result.findings.are_complete(result.world)
+  }
+
   root = io.real_path(top)
+  scan_names(root, io.list_names(top))
+}
+
+// `top_names` are those in the world's folder, whose real path is `root`.
+fn scan_names(root: Str, top_names: [Text]) -> Scan {
+  claim if succeeds {
+    result.findings.match_world(result.world) and result.findings.are_complete(result.world)
+  }
+
+  // Every name of a square gets one, and no spot has two.
+  claim if succeeds {
+    every name in top_names {
+      if world.parse_spot(name) returns some(spot) {
+        any square in result.world.squares { square.spot == spot }
+      }
+    }
+  }
+
+  claim if succeeds {
+    every j, square in result.world.squares {
+      every i in 0..j { result.world.squares[i].spot != square.spot }
+    }
+  }
+
   var catalog = Catalog { root }, names = Map<Spot, Text>(), homes = List<(Spot, Size)>()
   var other_folders = List<Text>()
-  for name in io.list_names(top) {
-    invariant catalog.is_in_step() and catalog.has_queued_the_rest([])
+  for done, name in top_names {
+    invariant catalog.is_in_step() and catalog.has_queued_the_rest([]) and catalog.has_homes(homes)
     invariant every spot: Spot { catalog.places.has(:square(spot)) == names.has(spot) }
+    invariant every earlier in top_names[..done] {
+      if world.parse_spot(earlier) returns some(spot) {
+        any home in homes { home.0 == spot }
+      }
+    }
 
     entry = disk.look_up(disk.join(root, name))
     spot = world.parse_spot(name) else {
@@ -37,12 +73,8 @@ pub fn scan(top: Path) -> Scan {
   if homes.is_empty() { fail ScanError.no_squares }
   catalog.list_all()
 
-  squares =
-    homes.map(((spot, home)) => Square { spot, folders: reachable(catalog.subfolders, home) })
-  Scan {
-    world: World { assets: take catalog.assets, folders: take catalog.folders, squares },
-    other_folders,
-  }
+  spec findings = catalog.findings()
+  Scan { world: catalog.into_world(homes), other_folders, findings: proof_only(findings) }
 }
 
 // The distinct files and folders that have been found so far.
@@ -69,10 +101,13 @@ fn Catalog.add_square(edit self, spot: Spot, entry: Entry) -> Size {
   claim @is_in_step() and @has_queued_the_rest([])
   claim result == old @places.size and (old @places + [:square(spot)]).is_prefix_of(@places)
   claim every i in result + 1..@places.size { @places[i] is :folder(_) }
-  claim @sightings.size == old @sightings.size + 1 and (old @sightings).is_prefix_of(@sightings)
-  claim @sightings[old @sightings.size].place == :square(spot)
-  claim @sightings[old @sightings.size].target is :unmeasurable(_)
-    or (entry.target is :folder(_) and @sightings[old @sightings.size].target == entry.target)
+  claim (old @sightings).is_prefix_of(@sightings)
+  claim @sightings[old @sightings.size..] is [seen]
+    and seen.place == :square(spot)
+    and match entry.target {
+      :folder(_) => are_sightings_of([seen], :square(spot), [entry])
+      :file(_, _) | :unmeasurable(_) => seen.target is :unmeasurable(_)
+    }
 
   home = @new_folder(:square(spot))
   if entry.target is :file(_, _) {
@@ -225,6 +260,23 @@ fn Catalog.new_folder(edit self, place: Place) -> Size {
   @subfolders.push([])
   @places = proof_only(@places + [place])
   @folders.size - 1
+}
+
+// `homes` has each square's spot, and the folder that `add_square` returned for it.
+fn Catalog.into_world(take self, homes: [(Spot, Size)]) -> World {
+  proved require @is_in_step(), @has_homes(homes)
+  claim (old self).findings().match_world(result)
+  claim result.squares.size == homes.size
+    and every i, home in homes { result.squares[i].spot == home.0 }
+
+  spec catalog = self
+  squares = homes.map(((spot, home)) => Square { spot, folders: reachable(@subfolders, home) })
+  found = World { assets: take @assets, folders: take @folders, squares }
+  prove every i, square in found.squares { catalog.findings().match_square(found, square) } by {
+    square_matches(catalog, found, square, homes[i].1)
+  }
+
+  found
 }
 
 // A path outside the world stays absolute.

@@ -103,6 +103,20 @@ spec fn holds_problems(folders: [Folder], places: [Place], sightings: [Sighting]
   }
 }
 
+spec fn Catalog.findings(self) -> Findings {
+  Findings { sightings: @sightings, listed: @listed, files: @files }
+}
+
+// Each square has a folder of its own, and something was seen there.
+spec fn Catalog.has_homes(self, homes: [(Spot, Size)]) -> Bool {
+  every j, home in homes {
+    home.1 < @places.size
+      and @places[home.1] == :square(home.0)
+      and any seen in @sightings { seen.place == :square(home.0) }
+      and every i in 0..j { homes[i].0 != home.0 }
+  }
+}
+
 // `found` begins with `start`, has the subfolders of all its folders, and has nothing else.
 spec fn is_all_below(found: [Size], subfolders: [List<Size>], start: Size) -> Bool {
   grows_from(found, subfolders, start) and has_subfolders(found, subfolders, found.size)
@@ -124,4 +138,70 @@ spec fn has_subfolders(found: [Size], subfolders: [List<Size>], count: Int) -> B
 
 spec fn is_subfolder(subfolders: [List<Size>], parent: Size, child: Size) -> Bool {
   parent < subfolders.size and lists(subfolders[parent], child)
+}
+
+spec fn Catalog.gave_folders(self, square: Square, home: Size) -> Bool {
+  @is_in_step()
+    and home < @places.size
+    and @places[home] == :square(square.spot)
+    and is_all_below(square.folders, @subfolders, home)
+}
+
+// Wherever the square leads is one of its folders.
+proof fn no_folder_is_missed(
+  catalog: Catalog,
+  square: Square,
+  home: Size,
+  place: Place,
+  depth: Int,
+) {
+  require catalog.gave_folders(square, home),
+    leads_within(catalog.sightings, square.spot, place, depth)
+  decreases depth
+  claim any folder in square.folders { catalog.places[folder] == place }
+
+  if place != :square(square.spot) {
+    if catalog.sightings.first_where(
+      seen => seen.target is :folder(found)
+        and place == :folder(found)
+        and leads_within(catalog.sightings, square.spot, seen.place, depth - 1)
+    ) is some(last) {
+      no_folder_is_missed(catalog, square, home, last.place, depth - 1)
+    }
+  }
+}
+
+// The square leads to each of its folders.
+proof fn no_folder_is_extra(catalog: Catalog, square: Square, home: Size, at: Int, depth: Int) {
+  require catalog.gave_folders(square, home), 0 <= at < square.folders.size, at <= depth
+  decreases at
+  claim leads_within(catalog.sightings, square.spot, catalog.places[square.folders[at]], depth)
+
+  if square.folders[..at].find_where(
+    parent => is_subfolder(catalog.subfolders, parent, square.folders[at])
+  ) is some(earlier) {
+    no_folder_is_extra(catalog, square, home, earlier, depth - 1)
+  }
+}
+
+proof fn square_matches(catalog: Catalog, found: World, square: Square, home: Size) {
+  require catalog.gave_folders(square, home), found.folders == catalog.folders
+  claim catalog.findings().match_square(found, square)
+
+  prove every at, folder in square.folders {
+    leads_to(catalog.sightings, square.spot, catalog.places[folder])
+  } by {
+    depth = Depth { folders: at }
+    no_folder_is_extra(catalog, square, home, at, depth.folders)
+  }
+
+  prove every seen in catalog.sightings {
+    every depth: Depth {
+      if leads_within(catalog.sightings, square.spot, seen.place, depth.folders) {
+        any folder in square.folders { catalog.places[folder] == seen.place }
+      }
+    }
+  } by {
+    no_folder_is_missed(catalog, square, home, seen.place, depth.folders)
+  }
 }
