@@ -4,10 +4,12 @@ import io
 import settings
 import system
 import ./budget { Budget, judge }
+import ./findings { leads_to_problem }
+import ./fresh_count { bytes_at }
 import ./neighborhood { Neighborhood, Radius, Shape }
 import ./report
-import ./scan { ScanError }
-import ./survey { Reading }
+import ./scan { Scan, ScanError }
+import ./survey { Reading, Survey }
 import ./world { OffTheMap }
 
 // Finds where the assets loaded around the player exceed the memory budget. WORLD has a folder
@@ -53,8 +55,29 @@ fn report_error(code: u8, message: Str) -> u8 {
   io.report(code, "heaviest-spot: {system.unquoted_line(message)}")
 }
 
+// No spot needs more than the budget, and no square leads to anything that couldn't be measured.
+spec fn deserves_to_pass(scanned: Scan, options: Options) -> Bool {
+  neighborhood = Neighborhood { radius: options.radius, shape: options.shape }
+  every square in scanned.world.squares {
+    bytes_at(scanned.world, neighborhood, square.spot) <= options.budget.bytes
+      and not leads_to_problem(scanned.findings.sightings, square.spot)
+  }
+}
+
 fn main() -> u8 {
+  // The survey never changes the world.
+  claim never uses files except [files.read]
+  claim never uses programs
+
   options = cli.read<Options>("heaviest-spot") catch e { return cli.report(e) }
+  run(options)
+}
+
+fn run(options: Options) -> u8 {
+  claim if result <= 1 {
+    any scan.scan(_) returned scanned { (result == 0) == deserves_to_pass(scanned, options) }
+  }
+
   scanned = scan.scan(options.world.path()) catch e {
     return report_error(2, match e {
       io.Error(error) => error.unquoted()
@@ -76,5 +99,23 @@ fn main() -> u8 {
     return report_error(3, "the output is incomplete: {e.unquoted()}")
   }
 
+  proof readings_decide(scanned, options, found)
   exit_code(found.readings, request.budget)
+}
+
+proof fn readings_decide(scanned: Scan, options: Options, found: Survey) {
+  require scanned.findings.match_world(scanned.world)
+  require found.is_exact(scanned.world, Neighborhood {
+    radius: options.radius,
+    shape: options.shape,
+  })
+
+  require every square in scanned.world.squares { found.has_reading(square.spot) }
+  require every reading in found.readings {
+    any square in scanned.world.squares { square.spot == reading.spot }
+  }
+
+  claim deserves_to_pass(scanned, options) == every reading in found.readings {
+    reading.bytes <= options.budget.bytes and not reading.is_incomplete
+  }
 }

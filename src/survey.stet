@@ -62,6 +62,11 @@ pub fn survey(world: World, neighborhood: Neighborhood) -> Survey {
     }
   }
 
+  // No reading is for a place that has no square.
+  claim every reading in result.readings {
+    any square in world.squares { square.spot == reading.spot }
+  }
+
   rows = sweep(world, neighborhood, :rows)
   columns = sweep(world, neighborhood, :columns)
   Survey { readings: rows.readings, crossings: rows.crossings + columns.crossings }
@@ -71,6 +76,9 @@ fn sweep(world: World, neighborhood: Neighborhood, axis: Axis) -> Survey {
   claim result.is_exact(world, neighborhood) and result.joins_all(world, axis)
   claim result.readings.size == world.squares.size
   claim every square in world.squares { result.has_reading(square.spot) }
+  claim every reading in result.readings {
+    any square in world.squares { square.spot == reading.spot }
+  }
 
   stops = lines.route(world, axis)
   var found = Survey {}, window = Window.new(world), done = 0

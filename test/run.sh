@@ -76,6 +76,14 @@ expect_text 'the path is too long'
 expect_text '0 over budget, 1 unverified, 0 within'
 rm -r deep
 
+# The survey changes nothing, and doesn't fill in a sparse file.
+describe() { ls -lRAis --time=ctime --time-style=full-iso w shared; }
+ln -s gone w/0_0/bad
+before=$(describe)
+survey 1 w -r 1 -b 1T
+[ "$(describe)" = "$before" ] || { echo "the survey changed the world"; exit 1; }
+rm w/0_0/bad
+
 # A report that's lost isn't a pass.
 code=0
 "$PROGRAM" w -r 1 -b 8G > /dev/full 2> err || code=$?
