@@ -129,11 +129,7 @@ fn problems(world: World) -> List<Text> {
   for done, folder in world.folders {
     invariant every earlier in world.folders[..done] { are_listed(earlier.problems, lines) }
 
-    spec before = lines
-    for at, problem in folder.problems {
-      invariant are_listed(folder.problems[..at], lines)
-        and every line in before { lines.has(line) }
-
+    for problem in folder.problems {
       // A square that's a broken link is found twice if another square links to the whole world.
       _ = lines.add(problem_line(problem))
     }

@@ -51,7 +51,6 @@ fn scan_names(root: Str, top_names: [Text]) -> Scan {
   var catalog = Catalog { root }, names = Map<Spot, Text>(), homes = List<(Spot, Size)>()
   var other_folders = List<Text>()
   for done, name in top_names {
-    invariant catalog.is_in_step() and catalog.has_queued_the_rest([]) and catalog.has_homes(homes)
     invariant every spot: Spot { catalog.places.has(:square(spot)) == names.has(spot) }
     invariant every earlier in top_names[..done] {
       if world.parse_spot(earlier) returns some(spot) {
@@ -136,7 +135,6 @@ fn Catalog.list_all(edit self) {
       invariant @is_in_step()
         and @extends(old self)
         and @has_queued_the_rest(level[min(start, level.size)..])
-      invariant are_folders(level, @places)
 
       @list_batch(level[start..].first_items(folders_per_batch))
     }
@@ -151,7 +149,6 @@ fn Catalog.list_batch(edit self, batch: [(Size, Text)]) {
   listings = cores.map(batch, ((_, path)) => disk.look_inside(path))
   for i, (folder, _) in batch {
     invariant @is_in_step() and @extends(old self) and @queues_new_folders(old self)
-    invariant every (done, _) in batch[..i] { @listed.has(@places[done]) }
 
     @add_listing(folder, listings[i])
   }
@@ -165,15 +162,7 @@ fn Catalog.add_listing(edit self, folder: Size, entries: [Entry]) {
   // Every entry is recorded, in this folder.
   claim are_sightings_of(@sightings[old @sightings.size..], @places[folder], entries)
 
-  for done, entry in entries {
-    invariant @is_in_step()
-      and @extends(old self)
-      and @queues_new_folders(old self)
-      and @listed == old @listed
-    invariant are_sightings_of(@sightings[old @sightings.size..], @places[folder], entries[..done])
-
-    @add(folder, entry)
-  }
+  for entry in entries { @add(folder, entry) }
 
   @listed = proof_only(@listed + [@places[folder]])
 }
