@@ -7,6 +7,8 @@
 - **Can the player stand where there's no folder?** Taken as no, since the world has "one folder per
   map square". Such a place gets no total and no crossings. An empty folder makes it a square.
 - **How is a square's folder named?** Taken as `X_Y`, such as `12_-3`.
+- **Does a link from a square to `..` really load the whole world?** Taken as yes, like a link to
+  any other folder, since that never counts too little.
 
 ## Rules that must always hold
 
@@ -30,7 +32,8 @@
   during the survey, and a square that isn't a folder.
 - A link back to a folder above isn't a loop, and brings in all that's below that folder. So a link
   from a square to `..` makes that square reach the whole world, with every broken link in it.
-- A broken link that no square reaches isn't reported.
+- A broken link that no square reaches isn't reported. The others are listed once each, by path,
+  however small `--top` is.
 - A total that equals the budget is within it. One that's already over is marked over, even if
   something in it couldn't be measured.
 - A circle loads the squares whose centers are at most the radius from the center of the player's.

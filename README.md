@@ -62,26 +62,57 @@ The exit code is 0 if every spot is within budget, 1 if any is over or unverifie
 couldn't be made, and 3 if the report couldn't be written. NOTES.md has the finer rules.
 
 On four cores with a warm cache, 256 by 256 squares with 1.3 million files and links take 3 to 4 s
-and 130 MB at radius 3. A radius that covers that whole map takes about half a minute.
+and 130 MB at radius 3. A radius that covers that whole map takes about half a minute. Each
+square keeps a list of the folders that it reaches, so if every square links to the whole world,
+memory grows with the square of their number: 64 by 64 such squares take 160 MB.
 
 ## What's proved
 
-For any world, once it has been read from the disk (src/fresh_count.stet defines the terms):
+Looking at the disk:
+
+- A name is only measured if the system described it, or its link's target, as a regular file or a
+  folder. It gets the device, the inode and the full length that the system gave.
+- Every name in a folder's listing gets an entry, and a folder that can't be listed is a problem.
+
+From those entries to a world, whatever they are (src/findings.stet defines the terms):
+
+- Every name that reads as a square gets one, and no spot has two. Every folder that's found is
+  listed, and every entry in its listing is recorded.
+- Each device and inode is exactly one asset, with the greatest length that was recorded for it.
+- A square has just the assets that it leads to through any chain of folders and links, cycles
+  included. It has a problem just if such a chain leads to something that couldn't be measured.
+
+From that world to the answer (src/fresh_count.stet defines the terms):
 
 - Every square gets a total, which equals a fresh count that takes each nearby asset once.
 - Every border is measured both ways. A crossing costs exactly the assets that are needed after it
   and weren't before.
-- A spot's verdict and its mark for the map are "within budget" just when its total fits, and no
-  broken link or other problem was found in its neighborhood. A finished survey's exit code is 0
-  just when that's so of every spot.
-- No spot or crossing is left off a list for a lighter one, and the assets that are picked for
-  blame are exactly those that it loads.
+- A spot's verdict, its wording in the list and its mark for the map are "within budget" just when
+  its total fits, and no broken link or other problem was found in its neighborhood.
+- A finished survey's exit code is 0 just when every spot fits the budget, with the radius and shape
+  that were asked for, and no square leads to anything that couldn't be measured.
+- No spot or crossing is left off a list for a lighter one, and ties go as NOTES.md says. The assets
+  that are picked for blame are exactly those that it loads, longest first and then by path.
+- Every problem that was found has a line in the list of what couldn't be measured.
 
-## What's only tested, or checked at run time
+The compiler also checks that the program only reads files, and runs no other program.
 
-- Reading the disk is only tested: finding the files and broken links that each square reaches,
-  knowing two names for one file, and taking a sparse file's full length. The tests use a simulated
-  disk that fails each call in turn, and real folders that are compared with a separate count.
-- The report's layout and wording, the shades of the map and the order of blamed assets are tested.
-- Indexes and overflow are checked at run time. So is the limit in package.stet, by which the
-  program can't write a file, connect to anything or run another program.
+## Where the proofs stop
+
+They take the system's answers as given, and say nothing about a run that panics or never ends.
+These jobs are only tested:
+
+- Asking the system about the right path, and filing each answer under the name, folder or square
+  that it was asked for. That includes telling a link from a file, resolving it, and not calling a
+  sound name unmeasurable.
+- Reading the options and the squares' names, and the paths and reasons that are shown.
+- Putting the proved pieces on the page: the layout, the printed numbers and counts, each mark's
+  place and shade, and that nothing is listed twice.
+
+The tests use a simulated disk, with generated tangles of links that are compared with a count by
+hand, and with each call failed in turn. Equal inodes on two disks, a file that grows and a folder
+that can't be read are only tried there. Scripts run the built program on real folders, compare it
+with a separate count, and check that the world is unchanged.
+
+Indexes and overflow are checked at run time. So is the limit in package.stet, by which the program
+can't write a file, connect to anything or run another program.
