@@ -230,3 +230,12 @@ test "each square reaches what a count by hand does, whatever the links" (slots:
     expect (length_of(found, assets_in(found, [square])), problem_count) == count_by_hand(slots, i)
   }
 }
+
+test "a link that's repointed during the survey doesn't give one folder another's files" {
+  make_tree(["w/v1/big 50", "w/v2/small 1", "w/0_0 -> v1", "w/9_9/pack -> ../v1"])
+
+  // 0_0 leads to v1 when it's looked up, and to v2 by the time that it's resolved.
+  Disk.real_path.answer_next(:ok("/here/w"))
+  Disk.real_path.answer_next(:ok("/here/w/v2"))
+  expect describe("w") == ["0_0: 0_0?", "9_9: v1/big=50"]
+}
