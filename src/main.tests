@@ -1,4 +1,6 @@
 // These tests run the real main on a simulated machine.
+import file_details
+import sim
 import server/scenarios { CommandResult, run_command }
 import ./trees { make_tree }
 
@@ -242,5 +244,54 @@ test "the heading gives the options, and every folder that isn't a square" with 
       "Budget:  1.5 KiB (1,536 bytes)",
       "Folders that aren't squares: 0-1, shared",
     ]
+  })
+}
+
+// Ways in which a build might publish v2 while the world is being surveyed.
+type Update = repoint_link | swap_folders | repoint_world
+
+fn repoint(link: Path, target: Path) {
+  io.remove(link)
+  file_details.make_symlink(target, link)
+}
+
+fn publish(update: Update) {
+  match update {
+    :repoint_link => repoint("one/current", "v2")
+    :swap_folders => {
+      io.rename("one/v1", "one/retired")
+      io.rename("one/v2", "one/v1")
+      repoint("one/stable", "retired")
+    }
+    :repoint_world => repoint("w", "two")
+  }
+}
+
+// Before and after each update, some square loads an asset that's over the budget.
+const worlds_being_published: List<Str> = [
+  "w -> one",
+  "one/v1/big 50",
+  "one/v2/small 1",
+  "one/current -> v1",
+  "one/stable -> v1",
+  "one/0_0/",
+  "one/1_1/pack -> ../current",
+  "one/9_9/deep/down/pack -> ../../../stable",
+  "two/0_0/big 50",
+]
+
+test "switching two folders at any moment can't pass a world that's over budget" with scenarios {
+  update = each(Update.all)
+  operation = each(1..=40)
+  with_world(worlds_being_published, () => {
+    (result, published) = sim.pause_at_file_operation(
+      operation,
+      1s,
+      () => run_command("w -r 0 -b 10"),
+      _ => publish(update),
+    )
+
+    expect result.exit_code == 1
+    if operation == 40 { expect published is none }  // So no moment was left out.
   })
 }
