@@ -29,7 +29,8 @@
 - Hidden files count. A folder or a link has no length of its own.
 - These can't be measured, and are treated as a broken link is: a loop of links, a folder that can't
   be read, a pipe, a socket, a device, a path that's too long for the system, a name that vanishes
-  during the survey, and a square that isn't a folder.
+  during the survey, a link or a folder that's switched for another while it's being looked at, and
+  a square that isn't a folder.
 - A link back to a folder above isn't a loop, and brings in all that's below that folder. So a link
   from a square to `..` makes that square reach the whole world, with every broken link in it.
 - A broken link that no square reaches isn't reported. The others are listed once each, by path,

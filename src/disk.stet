@@ -59,8 +59,22 @@ pub fn look_up(path: Str) -> Entry {
   }
 }
 
+pub fn names_in(folder: Str) -> List<Text> { io.list_names(to_path(folder)) }
+
+// Looks up everything in the folder that was found at `path`. If another has taken its place, the
+// one entry says so.
+pub fn look_inside_folder(path: Str, identity: Identity) -> List<Entry> {
+  claim (result.size == 1 and result[0].target is :unmeasurable(_))
+    or (any look_inside(listed) returned entries { listed == path and result == entries }
+      and is_at(identity, path) returned true)
+
+  entries = look_inside(path)
+  if is_at(identity, path) { return entries }
+  [Entry { path, target: :unmeasurable(explain(:changed)) }]
+}
+
 // Looks up everything in a folder, in order of name. If it can't be listed, the one entry says so.
-pub fn look_inside(folder: Str) -> List<Entry> {
+fn look_inside(folder: Str) -> List<Entry> {
   claim io.list_names.calls.size == 1
   claim if io.list_names failed _ { result.size == 1 and result[0].target is :unmeasurable(_) }
   claim every io.list_names(_) returned names {
@@ -74,9 +88,31 @@ pub fn look_inside(folder: Str) -> List<Entry> {
   names.map(name => look_up(join(folder, name)))
 }
 
-// Returns the path of the entry's target, with no links in it. Fails if the link has just changed.
-pub fn Entry.real_path(self) -> Text {
-  if @is_link { io.real_path(to_path(@path)) } else { @path }
+// Returns the path of the entry's target, with no links in it. Fails if the link no longer leads to
+// `identity`.
+pub fn Entry.real_path(self, identity: Identity) -> Text {
+  claim if succeeds and @is_link { is_at(identity, result) returned true }
+
+  if not @is_link { return @path }
+
+  path = io.real_path(to_path(@path))
+  if not is_at(identity, path) { fail io.error(to_path(@path), :changed) }
+  path
+}
+
+// A link may be repointed or a folder renamed between two calls, so that they're about different
+// things although they have the same path.
+fn is_at(identity: Identity, path: Str) -> Bool {
+  claim if result {
+    any look_up(_) returned entry {
+      entry.path == path and entry.target is :file(found, _) | :folder(found) and found == identity
+    }
+  }
+
+  match look_up(path).target {
+    :file(found, _) | :folder(found) => found == identity
+    :unmeasurable(_) => false
+  }
 }
 
 fn follow(link: Str) -> Target {
@@ -107,5 +143,6 @@ fn target_of(stat: io.Stat) -> Target {
 
 pub fn explain(reason: system.FsError) -> Text {
   if reason == :invalid { return "links form a loop, or the path is too long" }
+  if reason == :changed { return "changed during the survey" }
   io.Error { path: "", reason }.unquoted().trim_prefix(": ")
 }

@@ -11,7 +11,7 @@ test "every kind of link leads to the same file" {
   tree = look_up("/here/tree").target
   expect tree is :file(_, 5)
   expect look_inside("/here").map(entry => entry.target) == [tree, tree, tree, tree]
-  expect look_up("/here/softer").real_path() == "/here/tree"
+  expect tree is :file(identity, _) and look_up("/here/softer").real_path(identity) == "/here/tree"
 }
 
 test "a link to nothing, through a file or to itself is broken" {

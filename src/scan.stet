@@ -24,7 +24,7 @@ pub fn scan(top: Path) -> Scan {
   }
 
   root = io.real_path(top)
-  scan_names(root, io.list_names(top))
+  scan_names(root, disk.names_in(root))
 }
 
 // `top_names` are those in the world's folder, whose real path is `root`.
@@ -76,6 +76,9 @@ fn scan_names(root: Str, top_names: [Text]) -> Scan {
   Scan { world: catalog.into_world(homes), other_folders, findings: proof_only(findings) }
 }
 
+// A folder that has been found, and is still to be listed.
+data Unlisted { index: Size, path: Text, identity: Identity }
+
 // The distinct files and folders that have been found so far.
 type Catalog {
   root: Text,
@@ -84,7 +87,7 @@ type Catalog {
   subfolders: List<List<Size>> = [],  // by folder, including those that it links to
   asset_indexes: Map<Identity, Size> = Map(),
   folder_indexes: Map<Identity, Size> = Map(),
-  unlisted: List<(Size, Text)> = [],  // the index and path of each folder that's still to be listed
+  unlisted: List<Unlisted> = [],
 
   // These are only for claims.
   listed: ProofOnly<List<Place>> = proof_only([]),
@@ -141,16 +144,16 @@ fn Catalog.list_all(edit self) {
   }
 }
 
-fn Catalog.list_batch(edit self, batch: [(Size, Text)]) {
+fn Catalog.list_batch(edit self, batch: [Unlisted]) {
   proved require @is_in_step(), are_folders(batch, @places)
   claim @is_in_step() and @extends(old self) and @queues_new_folders(old self)
-  claim every (folder, _) in batch { @listed.has(@places[folder]) }
+  claim every folder in batch { @listed.has(@places[folder.index]) }
 
-  listings = cores.map(batch, ((_, path)) => disk.look_inside(path))
-  for i, (folder, _) in batch {
+  listings = cores.map(batch, folder => disk.look_inside_folder(folder.path, folder.identity))
+  for i, folder in batch {
     invariant @is_in_step() and @extends(old self) and @queues_new_folders(old self)
 
-    @add_listing(folder, listings[i])
+    @add_listing(folder.index, listings[i])
   }
 }
 
@@ -227,7 +230,7 @@ fn Catalog.index_of_asset(edit self, entry: Entry, identity: Identity, length: I
   }
 
   index = @assets.size
-  @assets.push(Asset { path: @relative(entry.real_path()), length })
+  @assets.push(Asset { path: @relative(entry.real_path(identity)), length })
   @asset_indexes[identity] = index
   @files = proof_only(@files + [identity])
   index
@@ -237,10 +240,10 @@ fn Catalog.index_of_folder(edit self, entry: Entry, identity: Identity) -> Size 
   if @folder_indexes.get(identity) is some(known) { return known }
 
   // With the real path, a chain of links between folders doesn't reach the system's limit on links.
-  path = entry.real_path()
+  path = entry.real_path(identity)
   index = @new_folder(:folder(identity))
   @folder_indexes[identity] = index
-  @unlisted.push((index, path))
+  @unlisted.push(Unlisted { index, path, identity })
   index
 }
 

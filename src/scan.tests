@@ -85,7 +85,10 @@ test "files on two disks are distinct even if they have one inode number" {
 test "folders on two disks are distinct even if they have one inode number" {
   make_tree(["w/0_0/a 1", "w/0_1/b 2"])
   first = stat_of("w/0_0")
-  next_looks_find([first, io.Stat { ..first, device: first.device + 1 }])
+  second = io.Stat { ..first, device: first.device + 1 }
+
+  // Each folder is looked up again after the names in it.
+  next_looks_find([first, second, stat_of("w/0_0/a"), first, stat_of("w/0_1/b"), second])
   expect describe("w") == ["0_0: 0_0/a=1", "0_1: 0_1/b=2"]
 }
 

@@ -29,7 +29,7 @@ spec fn Catalog.queues_new_folders(self, before: Catalog) -> Bool {
 }
 
 // Every folder has been listed, is queued, or is one of those that were `taken` from the queue.
-spec fn Catalog.has_queued_the_rest(self, taken: [(Size, Text)]) -> Bool {
+spec fn Catalog.has_queued_the_rest(self, taken: [Unlisted]) -> Bool {
   every i, place in @places {
     if place is :folder(_) {
       @listed.has(place) or is_queued(@unlisted, i) or is_queued(taken, i)
@@ -37,12 +37,14 @@ spec fn Catalog.has_queued_the_rest(self, taken: [(Size, Text)]) -> Bool {
   }
 }
 
-spec fn is_queued(queue: [(Size, Text)], folder: Int) -> Bool {
-  any item in queue { item.0 == folder }
+spec fn is_queued(queue: [Unlisted], folder: Int) -> Bool {
+  any item in queue { item.index == folder }
 }
 
-spec fn are_folders(queue: [(Size, Text)], places: [Place]) -> Bool {
-  every item in queue { item.0 < places.size and places[item.0] is :folder(_) }
+spec fn are_folders(queue: [Unlisted], places: [Place]) -> Bool {
+  every item in queue {
+    item.index < places.size and places[item.index] is :folder(_)
+  }
 }
 
 // There's a sighting for each entry. A link that changed while it was resolved can't be measured.
