@@ -295,3 +295,13 @@ test "switching two folders at any moment can't pass a world that's over budget"
     if operation == 40 { expect published is none }  // So no moment was left out.
   })
 }
+
+test "a broken link comes before one whose path continues its own" with scenarios {
+  with_world(["w/0_0/rock -> gone", "w/0_0/rock.lod -> gone", "w/0_0/rock2 -> gone"], () => {
+    expect listed_problems(run_command("w -r 0 -b 9")) == ["0_0/rock", "0_0/rock.lod", "0_0/rock2"]
+  })
+}
+
+fn listed_problems(result: CommandResult) -> List<Text> {
+  section(result, "Couldn't be measured").map(line => "{line.cut_text(": broken link").0}")
+}
