@@ -23,7 +23,7 @@ pub fn write<E>(scan: Scan, survey: Survey, request: Request, print: fn(Str) fai
   print("")
   print_section("Heaviest spots", heaviest_spots(scan.world, survey, request), print)
   print_section("Worst crossings", worst_crossings(scan.world, survey, request), print)
-  print_section("Couldn't be measured", problems(scan.world), print)
+  print_section("Couldn't be measured", problem_lines(scan.world), print)
   print(summary(survey, request.budget))
 }
 
@@ -120,26 +120,32 @@ fn share(bytes: i128, total: i128, label: Str) -> Text {
   "{size(bytes).pad_start(14)} {percent.text().pad_start(3)}%  {label}"
 }
 
-fn problems(world: World) -> List<Text> {
+fn problems(world: World) -> List<Problem> {
+  claim every folder in world.folders {
+    every problem in folder.problems { result.has(problem) }
+  }
+
+  claim every i in 1..result.size { result[i - 1].path <= result[i].path }
+
+  var found = Set<Problem>()
+  for done, folder in world.folders {
+    invariant every earlier in world.folders[..done] {
+      every problem in earlier.problems { found.has(problem) }
+    }
+
+    // A square that's a broken link is found twice if another square links to the whole world.
+    found.extend(folder.problems)
+  }
+
+  found.keys().sorted_by(problem => problem_line(problem))
+}
+
+fn problem_lines(world: World) -> List<Text> {
   claim every folder in world.folders {
     every problem in folder.problems { result.has(problem_line(problem)) }
   }
 
-  var lines = Set<Text>()
-  for done, folder in world.folders {
-    invariant every earlier in world.folders[..done] { are_listed(earlier.problems, lines) }
-
-    for problem in folder.problems {
-      // A square that's a broken link is found twice if another square links to the whole world.
-      _ = lines.add(problem_line(problem))
-    }
-  }
-
-  lines.keys().sorted()
-}
-
-spec fn are_listed(found: [Problem], lines: Set<Text>) -> Bool {
-  every problem in found { lines.has(problem_line(problem)) }
+  problems(world).map(problem => problem_line(problem))
 }
 
 fn problem_line(problem: Problem) -> Text { "  {problem.path}: {problem.reason}" }
