@@ -137,7 +137,7 @@ fn problems(world: World) -> List<Problem> {
     found.extend(folder.problems)
   }
 
-  found.keys().sorted_by(problem => problem_line(problem))
+  found.keys().sorted_by(problem => (problem.path[..], problem.reason[..]))
 }
 
 fn problem_lines(world: World) -> List<Text> {
