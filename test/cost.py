@@ -1,0 +1,53 @@
+#!/usr/bin/env python3
+"""Checks that the built program, $PROGRAM, takes time in proportion to the world and the report.
+
+Each case is compared with a plain survey of as many squares, so the machine's speed doesn't matter.
+"""
+import os
+import resource
+import subprocess
+
+SIDE = 200
+SQUARES = SIDE * SIDE
+ALLOWED_RATIO = 8
+
+
+def make_file(path, length):
+    with open(path, "wb") as file:
+        file.truncate(length)
+
+
+def make_map(top, width):
+    """Makes a full map, with one asset of one byte in each square."""
+    spots = [(i % width, i // width) for i in range(SQUARES)]
+    for x, y in spots:
+        os.makedirs(f"{top}/{x}_{y}")
+        make_file(f"{top}/{x}_{y}/terrain", 1)
+    return spots
+
+
+def survey(top, *options):
+    """Returns the report, and the processor time that it took."""
+    before = resource.getrusage(resource.RUSAGE_CHILDREN)
+    command = [os.environ["PROGRAM"], top, "-r", "1", "-b", "1G", *options]
+    report = subprocess.run(command, check=True, capture_output=True, text=True).stdout
+    after = resource.getrusage(resource.RUSAGE_CHILDREN)
+    return report, after.ru_utime + after.ru_stime - before.ru_utime - before.ru_stime
+
+
+def expect_quick(case, top, *options):
+    report, seconds = survey(top, *options)
+    ratio = seconds / plain_seconds
+    print(f"{case}: {ratio:.1f} times a plain survey")
+    assert ratio <= ALLOWED_RATIO, case
+    return report
+
+
+def check_full_list(case, top, *options):
+    report = expect_quick(case, top, "--top", "1000000", *options)
+    assert report.count(", within budget by") == SQUARES
+
+
+make_map("world", SIDE)
+plain_seconds = max(survey("world")[1] for _ in range(3))
+check_full_list("every spot", "world")
