@@ -48,6 +48,26 @@ def check_full_list(case, top, *options):
     assert report.count(", within budget by") == SQUARES
 
 
-make_map("world", SIDE)
+def link_all(top, spots, targets_of):
+    """Replaces each square's links with ones to `targets_of(x, y)`."""
+    for x, y in spots:
+        folder = f"{top}/{x}_{y}"
+        for name in os.listdir(folder):
+            if name != "terrain":
+                os.remove(f"{folder}/{name}")
+        for n, target in enumerate(targets_of(x, y)):
+            os.symlink(f"../{target}", f"{folder}/link{n}")
+
+
+spots = make_map("world", SIDE)
 plain_seconds = max(survey("world")[1] for _ in range(3))
 check_full_list("every spot", "world")
+
+make_map("road", SQUARES)
+check_full_list("every spot of one long row", "road")
+
+os.mkdir("world/pack")
+for n in range(1000):
+    make_file(f"world/pack/{n}", 1)
+link_all("world", spots, lambda x, y: ["pack"])
+check_full_list("every spot, with a shared pack and no assets named", "world", "--assets", "0")
