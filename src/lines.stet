@@ -75,7 +75,7 @@ pub fn first_line(stops: [Stop], axis: Axis) -> [Stop] {
 // Returns the part of a route that's at most `distance` from the line at `across`.
 fn band(stops: [Stop], axis: Axis, across: Coordinate, distance: Size) -> [Stop] {
   proved require is_in_order(stops, axis)
-  claim every stop in result { stops.has(stop) }
+  claim is_in_order(result, axis) and every stop in result { stops.has(stop) }
   claim every stop in stops {
     if -distance <= axis.across(stop.spot) - across <= distance { result.has(stop) }
   }
@@ -201,4 +201,37 @@ pub fn plan_steps(
   }
 
   steps
+}
+
+// Returns the indexes of the squares that are loaded at `center`. `rows` is the route along them.
+pub fn squares_near(
+  rows: [Stop],
+  neighborhood: Neighborhood,
+  center: Spot,
+  world: World,
+) -> List<Size> {
+  proved require is_route(rows, world, :rows)
+  claim every square in result { square < world.squares.size }
+  claim every i, square in world.squares {
+    lists(result, i) == is_near(neighborhood, center, square.spot)
+  }
+
+  nearby = band(rows, :rows, center.y, neighborhood.radius)
+  var found = List<Size>(), done = 0
+  while done < nearby.size {
+    invariant every square in found {
+      square < world.squares.size and is_near(neighborhood, center, world.squares[square].spot)
+    }
+
+    invariant every stop in nearby[..done] {
+      if is_near(neighborhood, center, stop.spot) { lists(found, stop.square) }
+    }
+
+    line = first_line(nearby[done..], :rows)
+    (start, end) = stops_near(line, :rows, line[0].spot.y, neighborhood, center)
+    for at in start..end { found.push(line[at].square) }
+    done += line.size
+  }
+
+  found
 }

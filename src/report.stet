@@ -2,6 +2,7 @@
 import printf
 import ./budget { Budget, Verdict, judge }
 import ./heat_map
+import ./lines as routes
 import ./neighborhood { Neighborhood }
 import ./scan { Scan }
 import ./survey { Reading, Survey }
@@ -61,11 +62,14 @@ fn heading(scan: Scan, request: Request) -> List<Text> {
 }
 
 fn heaviest_spots(world: World, survey: Survey, request: Request) -> List<Text> {
+  rows = routes.route(world, :rows)
   var lines = List<Text>()
   for reading in worst.spots(survey.readings, request.top) {
     total = exact_size(reading.bytes)
     lines.push("  {reading.spot.name()}: {total}, {standing(reading, request.budget)}")
-    assets = worst.assets_at(world, request.neighborhood, reading.spot)
+    if request.assets == 0 { continue }
+
+    assets = worst.assets_at(world, rows, request.neighborhood, reading.spot)
     lines.append(blame(world, assets, reading.bytes, request.assets))
   }
 
@@ -85,12 +89,15 @@ fn standing(reading: Reading, budget: Budget) -> Text {
 }
 
 fn worst_crossings(world: World, survey: Survey, request: Request) -> List<Text> {
+  rows = routes.route(world, :rows)
   var lines = List<Text>()
   for crossing in worst.crossings(survey.crossings, request.top) {
     border = "{crossing.origin.name()} -> {crossing.destination.name()}"
     caveat = if crossing.is_incomplete { ", unverified" } else { "" }
     lines.push("  {border}: {exact_size(crossing.new_bytes)} to load{caveat}")
-    assets = worst.new_assets(world, request.neighborhood, crossing)
+    if request.assets == 0 { continue }
+
+    assets = worst.new_assets(world, rows, request.neighborhood, crossing)
     lines.append(blame(world, assets, crossing.new_bytes, request.assets))
   }
 
@@ -99,7 +106,7 @@ fn worst_crossings(world: World, survey: Survey, request: Request) -> List<Text>
 
 // Names the first `limit` of `assets`, whose lengths add up to `total`, and sums up the rest.
 fn blame(world: World, assets: [Size], total: i128, limit: Size) -> List<Text> {
-  if limit == 0 or total == 0 { return [] }
+  if total == 0 { return [] }
 
   var lines = List<Text>(), rest = total
   for index in assets.first_items(limit) {

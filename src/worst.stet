@@ -1,5 +1,6 @@
 // Picks out the worst spots and crossings, and the assets that are responsible for them.
 import ./fresh_count { is_near, is_needed, lists }
+import ./lines { Stop, is_route }
 import ./neighborhood { Neighborhood }
 import ./survey { Crossing, Reading }
 import ./world { Asset, Spot, World }
@@ -81,18 +82,26 @@ pub fn crossings(all: [Crossing], count: Size) -> List<Crossing> {
   ranked
 }
 
-// Returns the indexes of the assets that are loaded at `spot`, longest first.
-pub fn assets_at(world: World, neighborhood: Neighborhood, spot: Spot) -> List<Size> {
+// Returns the indexes of the assets that are loaded at `spot`, longest first. `rows` is the route
+// along the world's rows.
+pub fn assets_at(world: World, rows: [Stop], neighborhood: Neighborhood, spot: Spot) -> List<Size> {
+  proved require is_route(rows, world, :rows)
   claim is_longest_first(world, result)
   claim every asset: Size {
     result.has(asset) == is_needed(world, neighborhood, spot, asset)
   }
 
-  longest_first(world, loaded_assets(world, neighborhood, spot))
+  longest_first(world, loaded_assets(world, rows, neighborhood, spot))
 }
 
 // Returns the indexes of the assets that the crossing has to load, longest first.
-pub fn new_assets(world: World, neighborhood: Neighborhood, crossing: Crossing) -> List<Size> {
+pub fn new_assets(
+  world: World,
+  rows: [Stop],
+  neighborhood: Neighborhood,
+  crossing: Crossing,
+) -> List<Size> {
+  proved require is_route(rows, world, :rows)
   claim is_longest_first(world, result)
   claim every asset: Size {
     result.has(asset)
@@ -100,25 +109,28 @@ pub fn new_assets(world: World, neighborhood: Neighborhood, crossing: Crossing) 
         and not is_needed(world, neighborhood, crossing.origin, asset))
   }
 
-  before = loaded_assets(world, neighborhood, crossing.origin)
-  longest_first(world, loaded_assets(world, neighborhood, crossing.destination).difference(before))
+  before = loaded_assets(world, rows, neighborhood, crossing.origin)
+  longest_first(
+    world,
+    loaded_assets(world, rows, neighborhood, crossing.destination).difference(before),
+  )
 }
 
-fn loaded_assets(world: World, neighborhood: Neighborhood, spot: Spot) -> Set<Size> {
+fn loaded_assets(world: World, rows: [Stop], neighborhood: Neighborhood, spot: Spot) -> Set<Size> {
+  proved require is_route(rows, world, :rows)
   claim every asset: Size {
     result.has(asset) == is_needed(world, neighborhood, spot, asset)
   }
 
   var folders = Set<Size>(), assets = Set<Size>()
-  for done, square in world.squares {
+  near = lines.squares_near(rows, neighborhood, spot, world)
+  for done, square in near {
     invariant every folder: Size {
-      folders.has(folder) == any i in 0..done {
-        is_near(neighborhood, spot, world.squares[i].spot)
-          and lists(world.squares[i].folders, folder)
-      }
+      folders.has(folder)
+        == any earlier in near[..done] { lists(world.squares[earlier].folders, folder) }
     }
 
-    if neighborhood.covers(spot, square.spot) { folders.extend(square.folders) }
+    folders.extend(world.squares[square].folders)
   }
 
   for folder in folders {

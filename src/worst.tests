@@ -9,14 +9,15 @@ test "the assets that are blamed add up to the total, longest first" (
 ) {
   world = sample.world()
   neighborhood = Neighborhood { radius, shape }
+  rows = lines.route(world, :rows)
   found = survey.survey(world, neighborhood)
   for reading in found.readings {
-    lengths = assets_at(world, neighborhood, reading.spot).map(i => world.assets[i].length)
+    lengths = assets_at(world, rows, neighborhood, reading.spot).map(i => world.assets[i].length)
     expect lengths.sum() == reading.bytes and lengths.reversed().is_sorted()
   }
 
   for crossing in found.crossings {
-    lengths = new_assets(world, neighborhood, crossing).map(i => world.assets[i].length)
+    lengths = new_assets(world, rows, neighborhood, crossing).map(i => world.assets[i].length)
     expect lengths.sum() == crossing.new_bytes and lengths.reversed().is_sorted()
   }
 }
