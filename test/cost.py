@@ -71,3 +71,15 @@ for n in range(1000):
     make_file(f"world/pack/{n}", 1)
 link_all("world", spots, lambda x, y: ["pack"])
 check_full_list("every spot, with a shared pack and no assets named", "world", "--assets", "0")
+
+
+def check_links(case, targets_of, heaviest):
+    link_all("world", spots, targets_of)
+    report = expect_quick(case, "world")
+    assert f"({heaviest:,} bytes), within budget" in report, case
+
+
+for n in range(5000):
+    os.makedirs(f"world/library/{n}")
+    make_file(f"world/library/{n}/mesh", 1)
+check_links("a library with a folder for each asset", lambda x, y: ["library"], 5000 + 9)
