@@ -83,3 +83,21 @@ for n in range(5000):
     os.makedirs(f"world/library/{n}")
     make_file(f"world/library/{n}/mesh", 1)
 check_links("a library with a folder for each asset", lambda x, y: ["library"], 5000 + 9)
+
+for n in range(5000):
+    os.symlink("..", f"world/library/{n}/up")
+check_links("folders that link back to their library", lambda x, y: [f"library/{x}"], 5000 + 9)
+
+
+def next_in_ring(x, y):
+    after = (y * SIDE + x + 1) % SQUARES
+    return ["{}_{}".format(*spots[after])]
+
+
+def right_and_down(x, y):
+    return [f"{a}_{b}" for a, b in [(x + 1, y), (x, y + 1)] if max(a, b) < SIDE]
+
+
+check_links("a ring through every square", next_in_ring, SQUARES)
+check_links("links to the next squares", right_and_down, SQUARES)
+check_links("links to the whole world", lambda x, y: ["."], SQUARES + 1000 + 5000)
