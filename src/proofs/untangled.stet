@@ -1,0 +1,75 @@
+// Why the untangled links lead to the same folders.
+part of untangled
+
+// Whether one of the first `count` folders calls for this link.
+spec fn is_due_link(
+  original: [List<Size>],
+  heads: [Size],
+  count: Int,
+  parent: Int,
+  child: Int,
+) -> Bool {
+  (0 <= child < count <= heads.size and child != parent and heads[child] == parent)
+    or (0 <= parent < count <= heads.size == original.size
+      and child != heads[parent]
+      and any member in original[parent] { member < heads.size and heads[member] == child })
+}
+
+// `forward` has only links within a group, and `backward` has only their reverses.
+spec fn are_inner_links(
+  forward: [List<Size>],
+  backward: [List<Size>],
+  heads: [Size],
+  original: [List<Size>],
+) -> Bool {
+  forward.size == backward.size == heads.size and every i in 0..heads.size {
+    every j in forward[i] {
+      j < heads.size and heads[j] == heads[i] and has_link(original, i, j)
+    }
+      and every j in backward[i] {
+        j < heads.size and heads[j] == heads[i] and has_link(original, j, i)
+      }
+  }
+}
+
+proof fn both_ways(
+  forward: [List<Size>],
+  backward: [List<Size>],
+  heads: [Size],
+  original: [List<Size>],
+  folder: Int,
+) {
+  require are_inner_links(forward, backward, heads, original), 0 <= folder < heads.size
+  require every head in heads { head < heads.size and heads[head] == head }
+  require any head in heads { has_path(forward, head, folder) }
+  require any head in heads { has_path(backward, head, folder) }
+  claim has_path(original, heads[folder], folder) and has_path(original, folder, heads[folder])
+
+  prove every i in 0..heads.size {
+    every j in forward[i] {
+      if has_path(original, heads[i], i) { has_path(original, heads[j], j) }
+    }
+  } by {
+    longer_path(original, heads[i], i, j)
+  }
+
+  prove every i in 0..heads.size {
+    every j in backward[i] {
+      if has_path(original, i, heads[i]) { has_path(original, j, heads[j]) }
+    }
+  } by {
+    empty_path(original, j)
+    longer_path(original, j, j, i)
+    joined_path(original, j, i, heads[i])
+  }
+
+  if heads.first_where(head => has_path(forward, head, folder)) is some(head) {
+    empty_path(original, head)
+    spreads(forward, i => 0 <= i < heads.size and has_path(original, heads[i], i), head, folder)
+  }
+
+  if heads.first_where(head => has_path(backward, head, folder)) is some(head) {
+    empty_path(original, head)
+    spreads(backward, i => 0 <= i < heads.size and has_path(original, i, heads[i]), head, folder)
+  }
+}
