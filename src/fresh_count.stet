@@ -1,5 +1,6 @@
 // What the survey's numbers mean, in the spec's terms. These definitions are only used by claims.
 import ./neighborhood { Neighborhood }
+import ./reach { has_path }
 import ./world { Spot, Square, World }
 
 pub spec fn is_near(neighborhood: Neighborhood, center: Spot, other: Spot) -> Bool {
@@ -16,12 +17,14 @@ pub spec fn is_within(neighborhood: Neighborhood, dx: Int, dy: Int) -> Bool {
 
 pub spec fn reaches_asset(world: World, square: Square, asset: Int) -> Bool {
   any index, folder in world.folders {
-    lists(square.folders, index) and lists(folder.assets, asset)
+    has_path(world.subfolders, square.folder, index) and lists(folder.assets, asset)
   }
 }
 
 pub spec fn reaches_problem(world: World, square: Square) -> Bool {
-  any index, folder in world.folders { lists(square.folders, index) and folder.problems.size > 0 }
+  any index, folder in world.folders {
+    has_path(world.subfolders, square.folder, index) and folder.problems.size > 0
+  }
 }
 
 pub spec fn lists(indexes: [Size], index: Int) -> Bool {

@@ -9,15 +9,19 @@ pub type FolderIndex = Int where 0 <= it < 6
 pub data Sample {
   squares: List<(Near, Near, List<FolderIndex>)>,
   contents: [List<AssetIndex>; 6],
+  links: List<(FolderIndex, FolderIndex)>,
   broken_folder: FolderIndex?,
 }
 
-// Each asset's length is a different power of ten, so a total shows which assets were counted.
+// Each asset's length is a different power of ten, so a total shows which assets were counted. Each
+// square has an empty folder of its own, with links to some of the six.
 pub fn Sample.world(self) -> World {
-  var squares = Map<Spot, Square>()
+  var subfolders = List.filled(6, List<Size>()), squares = Map<Spot, Square>()
+  for (parent, child) in @links.first_items(8) { subfolders[parent].push(child) }
   for (x, y, folders) in @squares {
     spot = Spot { x, y }
-    squares[spot] = Square { spot, folders: folders.map(folder => Size(folder)) }
+    squares[spot] = Square { spot, folder: subfolders.size }
+    subfolders.push(folders.map(folder => Size(folder)))
   }
 
   World {
@@ -25,7 +29,8 @@ pub fn Sample.world(self) -> World {
     folders: List.filled_by(6, i => Folder {
       assets: @contents[i].map(asset => Size(asset)),
       problems: if @broken_folder == i { [Problem { path: "link", reason: "broken" }] } else { [] },
-    }),
+    }) + List.filled(@squares.size, Folder {}),
+    subfolders,
     squares: squares.values(),
   }
 }
@@ -43,10 +48,21 @@ pub fn squares_around(world: World, spot: Spot, neighborhood: Neighborhood) -> L
   })
 }
 
+// Returns the folders that a square reaches, nearest first.
+pub fn folders_of(world: World, square: Square) -> List<Size> {
+  var found: List<Size> = [square.folder], done = 0
+  while done < found.size {
+    for child in world.subfolders[found[done]] { _ = found.push_unique(child) }
+    done += 1
+  }
+
+  found
+}
+
 pub fn assets_in(world: World, squares: [Square]) -> Set<Size> {
   var assets = Set<Size>()
   for square in squares {
-    for folder in square.folders { assets.extend(world.folders[folder].assets) }
+    for folder in folders_of(world, square) { assets.extend(world.folders[folder].assets) }
   }
 
   assets
@@ -57,5 +73,7 @@ pub fn length_of(world: World, assets: Set<Size>) -> Int {
 }
 
 pub fn has_problem(world: World, squares: [Square]) -> Bool {
-  squares.any(square => square.folders.any(folder => not world.folders[folder].problems.is_empty()))
+  squares.any(
+    square => folders_of(world, square).any(folder => not world.folders[folder].problems.is_empty())
+  )
 }

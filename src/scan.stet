@@ -7,6 +7,7 @@ import ./findings {
   sees_problem,
 }
 import ./fresh_count { lists }
+import ./reach { empty_path, has_path, longer_path, spreads }
 import ./world { Asset, Folder, Problem, Spot, Square, World }
 
 part proofs/scan
@@ -262,10 +263,16 @@ fn Catalog.into_world(take self, homes: [(Spot, Size)]) -> World {
     and every i, home in homes { result.squares[i].spot == home.0 }
 
   spec catalog = self
-  squares = homes.map(((spot, home)) => Square { spot, folders: reachable(@subfolders, home) })
-  found = World { assets: take @assets, folders: take @folders, squares }
-  prove every i, square in found.squares { catalog.findings().match_square(found, square) } by {
-    square_matches(catalog, found, square, homes[i].1)
+  squares = homes.map(((spot, folder)) => Square { spot, folder })
+  found = World {
+    assets: take @assets,
+    folders: take @folders,
+    subfolders: take @subfolders,
+    squares,
+  }
+
+  prove every square in found.squares { catalog.findings().match_square(found, square) } by {
+    square_matches(catalog, found, square)
   }
 
   found
@@ -273,29 +280,3 @@ fn Catalog.into_world(take self, homes: [(Spot, Size)]) -> World {
 
 // A path outside the world stays absolute.
 fn Catalog.relative(self, path: Str) -> Text { path.trim_prefix(disk.join(@root, "")) }
-
-// Returns `start` and every folder below it, once each, even if links form a cycle.
-fn reachable(subfolders: [List<Size>], start: Size) -> List<Size> {
-  claim is_all_below(result, subfolders, start)
-
-  var found: List<Size> = [start], seen = Set.of(found), done = 0
-  while done < found.size {
-    invariant grows_from(found, subfolders, start) and has_subfolders(found, subfolders, done)
-    invariant every folder: Size { seen.has(folder) == lists(found, folder) }
-
-    children = subfolders[found[done]]
-    spec parent = found[done]
-    for at, folder in children {
-      invariant done < found.size and found[done] == parent
-      invariant grows_from(found, subfolders, start) and has_subfolders(found, subfolders, done)
-      invariant every other: Size { seen.has(other) == lists(found, other) }
-      invariant every child in children[..at] { seen.has(child) }
-
-      if seen.add(folder) { found.push(folder) }
-    }
-
-    done += 1
-  }
-
-  found
-}

@@ -1,6 +1,6 @@
 import file_details
 import system { FakeDisk }
-import ./samples { assets_in, has_problem, length_of }
+import ./samples { assets_in, folders_of, has_problem, length_of }
 import ./trees { make_tree }
 
 with Fs, Disk, FileInfo, FileControl = FakeDisk.new()
@@ -10,7 +10,8 @@ fn describe(top: Path) -> List<Text> {
   found = scan(top).world
   found.squares.map(square => {
     assets = assets_in(found, [square]).map(i => "{found.assets[i].path}={found.assets[i].length}")
-    problems = square.folders.flat_map(i => found.folders[i].problems.map(each => "{each.path}?"))
+    problems =
+      folders_of(found, square).flat_map(i => found.folders[i].problems.map(each => "{each.path}?"))
     "{square.spot.name()}: {(assets.sorted() + problems).join(" ")}"
   })
 }
@@ -229,7 +230,7 @@ test "each square reaches what a count by hand does, whatever the links" (slots:
   expect found.squares.map(square => square.spot.name()) == ["0_0", "0_1", "1_0"]
   for i in 0..3 {
     square = found.squares[i]
-    problem_count = square.folders.sum(folder => found.folders[folder].problems.size)
+    problem_count = folders_of(found, square).sum(folder => found.folders[folder].problems.size)
     expect (length_of(found, assets_in(found, [square])), problem_count) == count_by_hand(slots, i)
   }
 }

@@ -42,7 +42,8 @@ fn unshared_world(spots: [Spot]) -> World {
   World {
     assets: List.filled_by(spots.size, i => Asset { path: "asset{i}", length: 1 << i }),
     folders: List.filled_by(spots.size, i => Folder { assets: [i] }),
-    squares: List.filled_by(spots.size, i => Square { spot: spots[i], folders: [i] }),
+    subfolders: List.filled(spots.size, List<Size>()),
+    squares: List.filled_by(spots.size, i => Square { spot: spots[i], folder: i }),
   }
 }
 
@@ -73,7 +74,8 @@ test "an asset that one square drops as another brings it in isn't new" {
   world = World {
     assets: [Asset { path: "tree", length: 100 }],
     folders: [Folder { assets: [0] }, Folder { assets: [0] }],
-    squares: List.filled_by(2, i => Square { spot: Spot { x: i, y: 0 }, folders: [i] }),
+    subfolders: [[], []],
+    squares: List.filled_by(2, i => Square { spot: Spot { x: i, y: 0 }, folder: i }),
   }
 
   found = survey(world, Neighborhood { radius: 0, shape: :square })

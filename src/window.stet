@@ -1,9 +1,12 @@
 // A running total of the distinct assets in a changing set of squares.
 //
-// Loaded squares are counted as users of their folders, and folders in use as users of their
-// assets. So a large shared folder only costs time when its first user comes or its last one goes.
+// A loaded square is counted as a user of its folder, and a folder in use as a user of its
+// subfolders and its assets. So a shared folder, with all that's below it, only costs time when its
+// first user comes or its last one goes.
 import ./fresh_count { asset_length, lists, reaches_asset, reaches_problem }
-import ./world { Folder, World }
+import ./reach { empty_path, has_path, joined_path, spreads }
+import ./untangled { Untangled, untangle }
+import ./world { Folder, Square, World }
 
 part proofs/window
 
@@ -55,14 +58,13 @@ fn Contents.set_loaded(edit self, world: World, index: Size, is_loaded: Bool) {
 pub type Window {
   pub readonly is_loaded: List<Bool>,  // by square
   users: List<Int>,                    // by folder
+  untangled: Untangled,
   contents: Contents,
 }
 
 // Every count and total agrees with which squares are loaded.
 pub spec fn Window.is_in_step(self, world: World) -> Bool {
-  counts_users(@users, folder_lists(world), @is_loaded)
-    and @has_used_folders(world)
-    and @contents.is_in_step(world)
+  @has_counts(world) and @is_settled_but_for([])
 }
 
 pub spec fn Window.is_empty(self, world: World) -> Bool {
@@ -94,6 +96,7 @@ pub fn Window.new(world: World) -> Window {
   Window {
     is_loaded: List.filled(world.squares.size, false),
     users: List.filled(world.folders.size, 0),
+    untangled: untangle(world.subfolders),
     contents: Contents {
       is_loaded: List.filled(world.folders.size, false),
       users: List.filled(world.assets.size, 0),
@@ -101,40 +104,7 @@ pub fn Window.new(world: World) -> Window {
   }
 }
 
-// Loads or unloads the square at `index` in the world's list.
-fn Window.set_loaded(edit self, world: World, index: Size, is_loaded: Bool) {
-  proved require @is_in_step(world)
-  claim @is_in_step(world)
-  claim index < old @is_loaded.size
-    and @is_loaded == (old @is_loaded).with_item_at(index, is_loaded)
-
-  if @is_loaded[index] == is_loaded { return }
-
-  folders = world.squares[index].folders
-  change = if is_loaded { 1 } else { -1 }
-  for at, folder in folders {
-    invariant every i in 0..@users.size {
-      @users[i] == (old @users)[i] + signed(is_loaded, mentions(folders[..at], i))
-    }
-
-    @users[folder] += change
-    @contents.set_loaded(world, folder, @users[folder] > 0)
-  }
-
-  prove every i in 0..@users.size {
-    @users[i] == users_of(
-      folder_lists(world),
-      @is_loaded.with_item_at(index, is_loaded),
-      i,
-      @is_loaded.size,
-    )
-  } by {
-    users_after_flip(folder_lists(world), @is_loaded, index, i, @is_loaded.size)
-  }
-
-  @is_loaded[index] = is_loaded
-}
-
+// Loads or unloads the squares at `indexes` in the world's list.
 pub fn Window.set_all_loaded(edit self, world: World, indexes: [Size], is_loaded: Bool) {
   proved require @is_in_step(world)
   claim @is_in_step(world) and @is_loaded.size == old @is_loaded.size
@@ -142,7 +112,80 @@ pub fn Window.set_all_loaded(edit self, world: World, indexes: [Size], is_loaded
     @is_loaded[i] == if lists(indexes, i) { is_loaded } else { (old @is_loaded)[i] }
   }
 
-  for index in indexes { @set_loaded(world, index, is_loaded) }
+  var pending = List<Size>()  // the folders whose users have changed
+  for done, index in indexes {
+    invariant @has_counts(world) and @is_settled_but_for(pending)
+    invariant @is_loaded.size == old @is_loaded.size and every i in 0..@is_loaded.size {
+      @is_loaded[i] == if lists(indexes[..done], i) { is_loaded } else { (old @is_loaded)[i] }
+    }
+
+    @set_square_loaded(world, index, is_loaded, edit pending)
+  }
+
+  while pending.pop() is some(folder) {
+    invariant @has_counts(world) and @is_settled_but_for(pending)
+
+    @settle(world, folder, edit pending)
+  }
+}
+
+fn Window.set_square_loaded(
+  edit self,
+  world: World,
+  index: Size,
+  is_loaded: Bool,
+  edit pending: List<Size>,
+) {
+  proved require @has_counts(world), @is_settled_but_for(pending)
+  claim @has_counts(world) and @is_settled_but_for(pending)
+  claim index < old @is_loaded.size
+    and @is_loaded == (old @is_loaded).with_item_at(index, is_loaded)
+
+  if @is_loaded[index] == is_loaded { return }
+
+  head = @untangled.heads[world.squares[index].folder]
+  @users[head] += if is_loaded { 1 } else { -1 }
+  pending.push(head)
+
+  spec heads = head_lists(world, @untangled.heads)
+  prove every i in 0..@users.size {
+    users_of(heads, @is_loaded.with_item_at(index, is_loaded), i, @is_loaded.size)
+      == users_of(heads, @is_loaded, i, @is_loaded.size) + signed(is_loaded, Int(i == head))
+  } by {
+    users_after_flip(heads, @is_loaded, index, i, @is_loaded.size)
+  }
+
+  @is_loaded[index] = is_loaded
+}
+
+// Loads the folder if it has gained its first user, and unloads it if it has lost its last.
+fn Window.settle(edit self, world: World, folder: Size, edit pending: List<Size>) {
+  proved require @has_counts(world), @is_settled_but_for(pending + [folder])
+  claim @has_counts(world) and @is_settled_but_for(pending) and @is_loaded == old @is_loaded
+
+  is_used = @users[folder] > 0
+  if @contents.is_loaded[folder] == is_used { return }
+
+  children = @untangled.links[folder]
+  for at, child in children {
+    invariant @users.size == old @users.size and every i in 0..@users.size {
+      @users[i] == (old @users)[i] + signed(is_used, mentions(children[..at], i))
+    }
+
+    @users[child] += if is_used { 1 } else { -1 }
+  }
+
+  pending.extend(children)
+
+  spec (links, before) = (@untangled.links, @contents.is_loaded)
+  prove every i in 0..@users.size {
+    users_of(links, before.with_item_at(folder, is_used), i, links.size)
+      == users_of(links, before, i, links.size) + signed(is_used, mentions(children, i))
+  } by {
+    users_after_flip(links, before, folder, i, links.size)
+  }
+
+  @contents.set_loaded(world, folder, is_used)
 }
 
 pub fn Window.bytes(self) -> i128 { @contents.bytes }
@@ -156,6 +199,7 @@ pub proof fn Window.is_exact(self, world: World) {
   claim @bytes() == bytes_held(world, @is_loaded)
   claim @is_incomplete() == holds_problem(world, @is_loaded)
 
+  @folders_in_use(world)
   prove every asset in 0..world.assets.size {
     (@contents.users[asset] > 0) == holds_asset(world, @is_loaded, asset)
   } by {

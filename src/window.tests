@@ -8,7 +8,7 @@ test "the running total is a fresh count" (sample: Sample, steps: List<(u8, Bool
   var window = Window.new(world), loaded = Map<Int, Square>()
   for (choice, is_loaded) in steps {
     index = Int(choice) % world.squares.size
-    window.set_loaded(world, index, is_loaded)
+    window.set_all_loaded(world, [index], is_loaded)
     if is_loaded { loaded[index] = world.squares[index] } else { _ = loaded.swap_remove(index) }
 
     expect window.bytes() == length_of(world, assets_in(world, loaded.values()))
@@ -20,10 +20,11 @@ test "the longest possible files add up exactly" {
   world = World {
     assets: List.filled(3, Asset { path: "sparse", length: Int.max_value() }),
     folders: [Folder { assets: [0, 1, 2] }],
-    squares: [Square { spot: Spot { x: 0, y: 0 }, folders: [0] }],
+    subfolders: [[]],
+    squares: [Square { spot: Spot { x: 0, y: 0 }, folder: 0 }],
   }
 
   var window = Window.new(world)
-  window.set_loaded(world, 0, true)
+  window.set_all_loaded(world, [0], true)
   expect window.bytes() == i128(Int.max_value()) * 3
 }

@@ -15,10 +15,15 @@ pub data Problem { path: Text, reason: Text }
 // What a folder holds directly, leaving out its subfolders.
 pub data Folder { assets: List<Size> = [], problems: List<Problem> = [] }
 
-// `folders` has the square's own folder, and every folder that can be reached from there.
-pub data Square { spot: Spot, folders: List<Size> }
+// A square loads its `folder`, and every folder that can be reached from there.
+pub data Square { spot: Spot, folder: Size }
 
-pub data World { assets: List<Asset>, folders: List<Folder>, squares: List<Square> }
+pub data World {
+  assets: List<Asset>,
+  folders: List<Folder>,
+  subfolders: List<List<Size>>,  // by folder, including those that it links to
+  squares: List<Square>,
+} where subfolders.size == folders.size
 
 // Returns the spot as it's written in a folder's name.
 pub fn Spot.name(self) -> Text { "{@x}_{@y}" }

@@ -2,6 +2,7 @@
 import ./fresh_count { is_near, is_needed, lists }
 import ./lines { Stop, is_route }
 import ./neighborhood { Neighborhood }
+import ./reach { reachable }
 import ./survey { Crossing, Reading }
 import ./world { Asset, Spot, World }
 
@@ -122,17 +123,9 @@ fn loaded_assets(world: World, rows: [Stop], neighborhood: Neighborhood, spot: S
     result.has(asset) == is_needed(world, neighborhood, spot, asset)
   }
 
-  var folders = Set<Size>(), assets = Set<Size>()
   near = lines.squares_near(rows, neighborhood, spot, world)
-  for done, square in near {
-    invariant every folder: Size {
-      folders.has(folder)
-        == any earlier in near[..done] { lists(world.squares[earlier].folders, folder) }
-    }
-
-    folders.extend(world.squares[square].folders)
-  }
-
+  folders = reachable(world.subfolders, near.map(square => world.squares[square].folder))
+  var assets = Set<Size>()
   for folder in folders {
     invariant every asset: Size {
       assets.has(asset) == any i, held in world.folders {

@@ -119,91 +119,94 @@ spec fn Catalog.has_homes(self, homes: [(Spot, Size)]) -> Bool {
   }
 }
 
-// `found` begins with `start`, has the subfolders of all its folders, and has nothing else.
-spec fn is_all_below(found: [Size], subfolders: [List<Size>], start: Size) -> Bool {
-  grows_from(found, subfolders, start) and has_subfolders(found, subfolders, found.size)
+spec fn Catalog.gave_folder(self, square: Square) -> Bool {
+  @is_in_step() and square.folder < @places.size and @places[square.folder] == :square(square.spot)
 }
 
-// Each folder after the first is in an earlier one.
-spec fn grows_from(found: [Size], subfolders: [List<Size>], start: Size) -> Bool {
-  found.size > 0 and found[0] == start and every i in 1..found.size {
-    any j in 0..i { is_subfolder(subfolders, found[j], found[i]) }
-  }
-}
-
-// The subfolders of the first `count` are all there too.
-spec fn has_subfolders(found: [Size], subfolders: [List<Size>], count: Int) -> Bool {
-  count <= found.size and every i in 0..count {
-    found[i] < subfolders.size and every child in subfolders[found[i]] { lists(found, child) }
-  }
-}
-
-spec fn is_subfolder(subfolders: [List<Size>], parent: Size, child: Size) -> Bool {
-  parent < subfolders.size and lists(subfolders[parent], child)
-}
-
-spec fn Catalog.gave_folders(self, square: Square, home: Size) -> Bool {
-  @is_in_step()
-    and home < @places.size
-    and @places[home] == :square(square.spot)
-    and is_all_below(square.folders, @subfolders, home)
-}
-
-// Wherever the square leads is one of its folders.
-proof fn no_folder_is_missed(
-  catalog: Catalog,
-  square: Square,
-  home: Size,
-  place: Place,
-  depth: Int,
-) {
-  require catalog.gave_folders(square, home),
-    leads_within(catalog.sightings, square.spot, place, depth)
+// There's a path to wherever the square leads.
+proof fn no_folder_is_missed(catalog: Catalog, square: Square, place: Place, depth: Int) {
+  require catalog.gave_folder(square), leads_within(catalog.sightings, square.spot, place, depth)
   decreases depth
-  claim any folder in square.folders { catalog.places[folder] == place }
+  claim every folder in 0..catalog.places.size {
+    if catalog.places[folder] == place { has_path(catalog.subfolders, square.folder, folder) }
+  }
 
-  if place != :square(square.spot) {
-    if catalog.sightings.first_where(
-      seen => seen.target is :folder(found)
-        and place == :folder(found)
-        and leads_within(catalog.sightings, square.spot, seen.place, depth - 1)
-    ) is some(last) {
-      no_folder_is_missed(catalog, square, home, last.place, depth - 1)
+  if place == :square(square.spot) {
+    empty_path(catalog.subfolders, square.folder)
+  } else if catalog.sightings.first_where(
+    seen => seen.target is :folder(found)
+      and place == :folder(found)
+      and leads_within(catalog.sightings, square.spot, seen.place, depth - 1)
+  ) is some(last) {
+    no_folder_is_missed(catalog, square, last.place, depth - 1)
+    if catalog.places.find(last.place) is some(parent)
+        and catalog.places.find(place) is some(child) {
+      prove sees_folder(catalog.sightings, catalog.places[parent], catalog.places[child])
+      longer_path(catalog.subfolders, square.folder, parent, child)
     }
   }
 }
 
-// The square leads to each of its folders.
-proof fn no_folder_is_extra(catalog: Catalog, square: Square, home: Size, at: Int, depth: Int) {
-  require catalog.gave_folders(square, home), 0 <= at < square.folders.size, at <= depth
-  decreases at
-  claim leads_within(catalog.sightings, square.spot, catalog.places[square.folders[at]], depth)
+proof fn leads_on(sightings: [Sighting], spot: Spot, parent: Place, child: Place) {
+  require leads_to(sightings, spot, parent), sees_folder(sightings, parent, child)
+  claim leads_to(sightings, spot, child)
 
-  if square.folders[..at].find_where(
-    parent => is_subfolder(catalog.subfolders, parent, square.folders[at])
-  ) is some(earlier) {
-    no_folder_is_extra(catalog, square, home, earlier, depth - 1)
+  prove every depth: Depth {
+    if leads_within(sightings, spot, parent, depth.folders) { leads_to(sightings, spot, child) }
+  } by {
+    deeper = Depth { folders: max(depth.folders, 0) + 1 }
+    prove leads_within(sightings, spot, parent, deeper.folders - 1)
+    prove leads_within(sightings, spot, child, deeper.folders)
   }
 }
 
-proof fn square_matches(catalog: Catalog, found: World, square: Square, home: Size) {
-  require catalog.gave_folders(square, home), found.folders == catalog.folders
-  claim catalog.findings().match_square(found, square)
+// The square leads to wherever there's a path.
+proof fn no_folder_is_extra(catalog: Catalog, square: Square, folder: Int) {
+  require catalog.gave_folder(square), has_path(catalog.subfolders, square.folder, folder)
+  claim 0 <= folder < catalog.places.size
+    and leads_to(catalog.sightings, square.spot, catalog.places[folder])
 
-  prove every at, folder in square.folders {
-    leads_to(catalog.sightings, square.spot, catalog.places[folder])
-  } by {
-    depth = Depth { folders: at }
-    no_folder_is_extra(catalog, square, home, at, depth.folders)
-  }
-
-  prove every seen in catalog.sightings {
-    every depth: Depth {
-      if leads_within(catalog.sightings, square.spot, seen.place, depth.folders) {
-        any folder in square.folders { catalog.places[folder] == seen.place }
+  (sightings, places) = (catalog.sightings, catalog.places)
+  top = Depth { folders: 0 }
+  prove leads_within(sightings, square.spot, places[square.folder], top.folders)
+  prove every parent in 0..places.size {
+    every child in catalog.subfolders[parent] {
+      if leads_to(sightings, square.spot, places[parent]) {
+        leads_to(sightings, square.spot, places[child])
       }
     }
   } by {
-    no_folder_is_missed(catalog, square, home, seen.place, depth.folders)
+    leads_on(sightings, square.spot, places[parent], places[child])
+  }
+
+  spreads(
+    catalog.subfolders,
+    i => 0 <= i < places.size and leads_to(sightings, square.spot, places[i]),
+    square.folder,
+    folder,
+  )
+}
+
+proof fn square_matches(catalog: Catalog, found: World, square: Square) {
+  require catalog.gave_folder(square)
+  require identical(found.folders, catalog.folders), identical(found.subfolders, catalog.subfolders)
+  claim catalog.findings().match_square(found, square)
+
+  prove every folder, place in catalog.places {
+    if has_path(found.subfolders, square.folder, folder) {
+      leads_to(catalog.sightings, square.spot, place)
+    }
+  } by {
+    no_folder_is_extra(catalog, square, folder)
+  }
+
+  prove every folder, place in catalog.places {
+    every depth: Depth {
+      if leads_within(catalog.sightings, square.spot, place, depth.folders) {
+        has_path(found.subfolders, square.folder, folder)
+      }
+    }
+  } by {
+    no_folder_is_missed(catalog, square, place, depth.folders)
   }
 }

@@ -47,11 +47,18 @@ spec fn asset_lists(world: World) -> [List<Size>] {
   world.folders.map(folder => folder.assets)
 }
 
-spec fn folder_lists(world: World) -> [List<Size>] {
+// For each square, the one folder that it's a user of.
+spec fn head_lists(world: World, heads: [Size]) -> [List<Size>] {
   claim result.size == world.squares.size
-  claim every i in 0..result.size { result[i] == world.squares[i].folders }
+  claim every i, square in world.squares {
+    result[i] == if square.folder < heads.size { [heads[square.folder]] } else { [] }
+  }
 
-  world.squares.map(square => square.folders)
+  world.squares.map(square => head_list(square, heads))
+}
+
+spec fn head_list(square: Square, heads: [Size]) -> List<Size> {
+  if square.folder < heads.size { [heads[square.folder]] } else { [] }
 }
 
 spec fn length_if_used(world: World, users: [Int], asset: Int) -> Int {
@@ -98,18 +105,106 @@ spec fn Contents.is_in_step(self, world: World) -> Bool {
     and @problem_count == problems_in(world.folders, @is_loaded, world.folders.size)
 }
 
-// Just the folders that have users are loaded.
-spec fn Window.has_used_folders(self, world: World) -> Bool {
-  @users.size == @contents.is_loaded.size == world.folders.size
-    and every i in 0..@users.size { @contents.is_loaded[i] == (@users[i] > 0) }
+// A folder's users are the loaded squares and the loaded folders that link to it.
+spec fn Window.has_counts(self, world: World) -> Bool {
+  @untangled.stands_for(world.subfolders)
+    and @contents.is_in_step(world)
+    and @is_loaded.size == world.squares.size
+    and @users.size == @contents.is_loaded.size == world.folders.size == world.subfolders.size
+    and every i, square in world.squares {
+      if @is_loaded[i] { square.folder < world.folders.size }
+    }
+    and every i in 0..@users.size {
+      @users[i]
+        == users_of(head_lists(world, @untangled.heads), @is_loaded, i, @is_loaded.size)
+          + users_of(@untangled.links, @contents.is_loaded, i, @users.size)
+    }
+}
+
+// Apart from those that are pending, just the folders that have users are loaded.
+spec fn Window.is_settled_but_for(self, pending: [Size]) -> Bool {
+  @users.size == @contents.is_loaded.size and every i in 0..@users.size {
+    lists(pending, i) or @contents.is_loaded[i] == (@users[i] > 0)
+  }
+}
+
+spec fn holds_folder(world: World, loaded: [Bool], folder: Int) -> Bool {
+  any i, square in world.squares {
+    i < loaded.size and loaded[i] and has_path(world.subfolders, square.folder, folder)
+  }
+}
+
+// With no cycles, following a folder's users upward ends at a loaded square.
+proof fn Window.no_folder_is_extra(self, world: World, folder: Int) {
+  require @is_in_step(world), 0 <= folder < @users.size, @contents.is_loaded[folder]
+  decreases @untangled.depths[folder]
+  claim holds_folder(world, @is_loaded, folder)
+
+  if range_list(0, @users.size)
+        .first_where(i => @contents.is_loaded[i] and lists(@untangled.links[i], folder))
+      is some(parent) {
+    @no_folder_is_extra(world, parent)
+    prove every square in world.squares {
+      if has_path(world.subfolders, square.folder, parent) {
+        has_path(world.subfolders, square.folder, folder)
+      }
+    } by {
+      joined_path(world.subfolders, square.folder, parent, folder)
+    }
+  }
+}
+
+proof fn Window.no_folder_is_missed(self, world: World, square: Int, folder: Int) {
+  require @is_in_step(world), 0 <= square < @is_loaded.size, @is_loaded[square]
+  require has_path(world.subfolders, world.squares[square].folder, folder)
+  claim 0 <= folder < @users.size and @contents.is_loaded[folder]
+
+  (heads, loaded) = (@untangled.heads, @contents.is_loaded)
+  prove every parent in 0..loaded.size {
+    every child in @untangled.links[parent] {
+      if loaded[parent] { loaded[child] }
+    }
+  }
+
+  prove every i in 0..loaded.size {
+    if loaded[heads[i]] { loaded[i] }
+  }
+
+  start = world.squares[square].folder
+  prove lists(head_lists(world, heads)[square], heads[start])
+  prove loaded[heads[start]]
+  spreads(
+    world.subfolders,
+    i => 0 <= i < heads.size and heads[i] < loaded.size and loaded[heads[i]],
+    start,
+    folder,
+  )
+}
+
+proof fn Window.folders_in_use(self, world: World) {
+  require @is_in_step(world)
+  claim every i in 0..world.folders.size {
+    @contents.is_loaded[i] == holds_folder(world, @is_loaded, i)
+  }
+
+  prove every i in 0..world.folders.size {
+    if @contents.is_loaded[i] { holds_folder(world, @is_loaded, i) }
+  } by {
+    @no_folder_is_extra(world, i)
+  }
+
+  prove every j, square in world.squares {
+    every i in 0..world.folders.size {
+      if @is_loaded[j] and has_path(world.subfolders, square.folder, i) { @contents.is_loaded[i] }
+    }
+  } by {
+    @no_folder_is_missed(world, j, i)
+  }
 }
 
 proof fn Window.assets_in_use(self, world: World, asset: Int) {
   require @is_in_step(world), 0 <= asset < world.assets.size
   claim (@contents.users[asset] > 0) == holds_asset(world, @is_loaded, asset)
 
-  prove every i in 0..world.folders.size {
-    @contents.is_loaded[i]
-      == any j in 0..world.squares.size { @is_loaded[j] and lists(world.squares[j].folders, i) }
-  }
+  @folders_in_use(world)
 }
