@@ -7,7 +7,7 @@ import ./findings {
   sees_problem,
 }
 import ./fresh_count { lists }
-import ./reach { empty_path, has_path, longer_path, spreads }
+import ./reach { has_path, longer_path, spreads }
 import ./world { Asset, Folder, Problem, Spot, Square, World }
 
 part proofs/scan

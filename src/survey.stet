@@ -83,6 +83,7 @@ fn sweep(world: World, neighborhood: Neighborhood, axis: Axis) -> Survey {
   stops = lines.route(world, axis)
   var found = Survey {}, window = Window.new(world), done = 0
   while done < stops.size {
+    // The lines that have been walked are exact, and have every reading and crossing.
     invariant found.is_exact(world, neighborhood) and found.follows(stops, done, axis)
     invariant if 0 < done < stops.size {
       axis.across(stops[done - 1].spot) < axis.across(stops[done].spot)

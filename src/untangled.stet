@@ -83,7 +83,6 @@ pub fn untangle(original: [List<Size>]) -> Untangled {
   } by {
     if untangled.heads[child] != parent {
       if original[parent].first_where(member => untangled.heads[member] == child) is some(member) {
-        empty_path(original, parent)
         longer_path(original, parent, parent, member)
         joined_path(original, parent, member, child)
       }
@@ -108,11 +107,6 @@ fn links_by_heads(original: [List<Size>], heads: [Size]) -> List<List<Size>> {
 
   var links = List.filled(original.size, List<Size>())
   for folder, children in original {
-    invariant links.size == original.size
-    invariant every earlier in original[..folder] {
-      every child in earlier { child < original.size }
-    }
-
     invariant every parent in 0..original.size {
       every child: Size {
         lists(links[parent], child) == is_due_link(original, heads, folder, parent, child)

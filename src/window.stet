@@ -4,7 +4,7 @@
 // subfolders and its assets. So a shared folder, with all that's below it, only costs time when its
 // first user comes or its last one goes.
 import ./fresh_count { asset_length, lists, reaches_asset, reaches_problem }
-import ./reach { empty_path, has_path, joined_path, spreads }
+import ./reach { has_path, joined_path, spreads }
 import ./untangled { Untangled, untangle }
 import ./world { Folder, Square, World }
 
@@ -113,14 +113,7 @@ pub fn Window.set_all_loaded(edit self, world: World, indexes: [Size], is_loaded
   }
 
   var pending = List<Size>()  // the folders whose users have changed
-  for done, index in indexes {
-    invariant @has_counts(world) and @is_settled_but_for(pending)
-    invariant @is_loaded.size == old @is_loaded.size and every i in 0..@is_loaded.size {
-      @is_loaded[i] == if lists(indexes[..done], i) { is_loaded } else { (old @is_loaded)[i] }
-    }
-
-    @set_square_loaded(world, index, is_loaded, edit pending)
-  }
+  for index in indexes { @set_square_loaded(world, index, is_loaded, edit pending) }
 
   while pending.pop() is some(folder) {
     invariant @has_counts(world) and @is_settled_but_for(pending)

@@ -17,12 +17,7 @@ spec fn is_partial_search(
     }
 }
 
-pub proof fn empty_path(links: [List<Size>], start: Int) {
-  claim has_path(links, start, start)
-
-  steps = Steps { count: 0 }
-  prove has_path_within(links, start, start, steps.count)
-}
+pub proof fn empty_path(links: [List<Size>], start: Int) { claim has_path(links, start, start) }
 
 pub proof fn longer_path(links: [List<Size>], start: Int, parent: Int, child: Int) {
   require has_path(links, start, parent), has_link(links, parent, child)

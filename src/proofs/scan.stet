@@ -131,9 +131,9 @@ proof fn no_folder_is_missed(catalog: Catalog, square: Square, place: Place, dep
     if catalog.places[folder] == place { has_path(catalog.subfolders, square.folder, folder) }
   }
 
-  if place == :square(square.spot) {
-    empty_path(catalog.subfolders, square.folder)
-  } else if catalog.sightings.first_where(
+  if place == :square(square.spot) { return }
+
+  if catalog.sightings.first_where(
     seen => seen.target is :folder(found)
       and place == :folder(found)
       and leads_within(catalog.sightings, square.spot, seen.place, depth - 1)
@@ -141,7 +141,6 @@ proof fn no_folder_is_missed(catalog: Catalog, square: Square, place: Place, dep
     no_folder_is_missed(catalog, square, last.place, depth - 1)
     if catalog.places.find(last.place) is some(parent)
         and catalog.places.find(place) is some(child) {
-      prove sees_folder(catalog.sightings, catalog.places[parent], catalog.places[child])
       longer_path(catalog.subfolders, square.folder, parent, child)
     }
   }
@@ -167,8 +166,6 @@ proof fn no_folder_is_extra(catalog: Catalog, square: Square, folder: Int) {
     and leads_to(catalog.sightings, square.spot, catalog.places[folder])
 
   (sightings, places) = (catalog.sightings, catalog.places)
-  top = Depth { folders: 0 }
-  prove leads_within(sightings, square.spot, places[square.folder], top.folders)
   prove every parent in 0..places.size {
     every child in catalog.subfolders[parent] {
       if leads_to(sightings, square.spot, places[parent]) {

@@ -58,8 +58,6 @@ proof fn both_ways(
       if has_path(original, i, heads[i]) { has_path(original, j, heads[j]) }
     }
   } by {
-    empty_path(original, j)
-    longer_path(original, j, j, i)
     joined_path(original, j, i, heads[i])
   }
 

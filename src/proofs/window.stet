@@ -160,19 +160,7 @@ proof fn Window.no_folder_is_missed(self, world: World, square: Int, folder: Int
   claim 0 <= folder < @users.size and @contents.is_loaded[folder]
 
   (heads, loaded) = (@untangled.heads, @contents.is_loaded)
-  prove every parent in 0..loaded.size {
-    every child in @untangled.links[parent] {
-      if loaded[parent] { loaded[child] }
-    }
-  }
-
-  prove every i in 0..loaded.size {
-    if loaded[heads[i]] { loaded[i] }
-  }
-
   start = world.squares[square].folder
-  prove lists(head_lists(world, heads)[square], heads[start])
-  prove loaded[heads[start]]
   spreads(
     world.subfolders,
     i => 0 <= i < heads.size and heads[i] < loaded.size and loaded[heads[i]],
