@@ -115,6 +115,8 @@ pub fn Window.set_all_loaded(edit self, world: World, indexes: [Size], is_loaded
   var pending = List<Size>()  // the folders whose users have changed
   for index in indexes { @set_square_loaded(world, index, is_loaded, edit pending) }
 
+  // Any order is right, but the map's order is much kinder to the cache than its reverse.
+  pending.reverse()
   while pending.pop() is some(folder) {
     invariant @has_counts(world) and @is_settled_but_for(pending)
 
