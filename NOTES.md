@@ -5,8 +5,16 @@
 - **Is the radius a square or a circle?** The spec doesn't say. The default is a square, which
   holds the circle and so never counts too little. `--shape circle` gives the other reading.
 - **Can the player stand where there's no folder?** Taken as no, since the world has "one folder per
-  map square". Such a place gets no total and no crossings. An empty folder makes it a square.
+  map square". Such a place gets no total and no crossings, so a gap between two heavy squares isn't
+  reported, although both would be loaded there. An empty folder makes it a square.
 - **How is a square's folder named?** Taken as `X_Y`, such as `12_-3`.
+- **Should a misspelled square fail the survey?** Taken as no, since it can't be told from a folder
+  of shared assets. One such as `3-4` is named in the heading but isn't measured, so the exit code
+  can be 0 however heavy it is.
+- **Can the player cross a corner?** Taken as no. A diagonal step can load more than any crossing
+  that's listed.
+- **Should a world that changes during the survey be refused?** Taken as no, since that needs a
+  snapshot or a second pass. An asset that's moved to a folder that has been read already is missed.
 - **Does a link from a square to `..` really load the whole world?** Taken as yes, like a link to
   any other folder, since that never counts too little.
 

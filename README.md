@@ -61,10 +61,14 @@ Spots: 4 over budget, 4 unverified, 24 within budget
 The exit code is 0 if every spot is within budget, 1 if any is over or unverified, 2 if the survey
 couldn't be made, and 3 if the report couldn't be written. NOTES.md has the finer rules.
 
-On four cores with a warm cache, 256 by 256 squares with 1.3 million files and links take 3 to 4 s
-and 130 MB at radius 3. A radius that covers that whole map takes about half a minute. Each
-square keeps a list of the folders that it reaches, so if every square links to the whole world,
-memory grows with the square of their number: 64 by 64 such squares take 160 MB.
+On four cores with a warm cache, 256 by 256 squares with 1.3 million files and links take about 2 s
+and 110 MB at radius 3, and about 20 s at a radius that covers the whole map. A shared folder is
+held in memory once, however many squares link to it. Naming the assets under a spot or a crossing
+goes through all that it loads, so with 100,000 shared assets `--top 1000` takes 8 s. `--assets 0`
+skips that.
+
+Survey a world while nothing is changing it. An asset that's added or moved during the survey may be
+missed, with no warning.
 
 ## What's proved
 
@@ -73,6 +77,8 @@ Looking at the disk:
 - A name is only measured if the system described it, or its link's target, as a regular file or a
   folder. It gets the device, the inode and the full length that the system gave.
 - Every name in a folder's listing gets an entry, and a folder that can't be listed is a problem.
+- Once a folder in a square has been read, its path is checked again, and the listing is only used
+  if it's still the same folder. A link's real path is checked in the same way.
 
 From those entries to a world, whatever they are (src/findings.stet defines the terms):
 
@@ -82,7 +88,7 @@ From those entries to a world, whatever they are (src/findings.stet defines the 
 - A square has just the assets that it leads to through any chain of folders and links, cycles
   included. It has a problem just if such a chain leads to something that couldn't be measured.
 
-From that world to the answer (src/fresh_count.stet defines the terms):
+From that world to the answer (src/fresh_count.stet and src/reach.stet define the terms):
 
 - Every square gets a total, which equals a fresh count that takes each nearby asset once.
 - Every border is measured both ways. A crossing costs exactly the assets that are needed after it
@@ -93,9 +99,14 @@ From that world to the answer (src/fresh_count.stet defines the terms):
   that were asked for, and no square leads to anything that couldn't be measured.
 - No spot or crossing is left off a list for a lighter one, and ties go as NOTES.md says. The assets
   that are picked for blame are exactly those that it loads, longest first and then by path.
-- Every problem that was found has a line in the list of what couldn't be measured.
+- Every problem that was found has a line in the list of what couldn't be measured, and they're
+  sorted by path.
 
-The compiler also checks that the program only reads files, and runs no other program.
+The totals rely on a library to find the cycles among folders. That isn't proved, so its answer is
+checked on every run, and a wrong one would stop the survey.
+
+The compiler also checks that the program only reads files, and can't connect to anything or run
+another program. That's checked when it's built, and isn't a sandbox.
 
 ## Where the proofs stop
 
@@ -108,11 +119,12 @@ These jobs are only tested:
 - Reading the options and the squares' names, and the paths and reasons that are shown.
 - Putting the proved pieces on the page: the layout, the printed numbers and counts, each mark's
   place and shade, and that nothing is listed twice.
+- Time. Memory is only measured by hand.
 
 The tests use a simulated disk, with generated tangles of links that are compared with a count by
-hand, and with each call failed in turn. Equal inodes on two disks, a file that grows and a folder
-that can't be read are only tried there. Scripts run the built program on real folders, compare it
-with a separate count, and check that the world is unchanged.
+hand, with each call failed in turn, and with a link or a folder switched before each call. Equal
+inodes on two disks, a file that grows and a folder that can't be read are only tried there. Scripts
+run the built program on real folders, compare it with a separate count, check that the world is
+unchanged, and time long lists and heavily linked worlds.
 
-Indexes and overflow are checked at run time. So is the limit in package.stet, by which the program
-can't write a file, connect to anything or run another program.
+Indexes and overflow are checked at run time.
