@@ -2,21 +2,12 @@
 
 ## Open questions about the spec
 
-- **Is the radius a square or a circle?** The spec doesn't say. The default is a square, which
-  holds the circle and so never counts too little. `--shape circle` gives the other reading.
-- **Can the player stand where there's no folder?** Taken as no, since the world has "one folder per
-  map square". Such a place gets no total and no crossings, so a gap between two heavy squares isn't
-  reported, although both would be loaded there. An empty folder makes it a square.
-- **How is a square's folder named?** Taken as `X_Y`, such as `12_-3`.
-- **Should a misspelled square fail the survey?** Taken as no, since it can't be told from a folder
-  of shared assets. One such as `3-4` is named in the heading but isn't measured, so the exit code
-  can be 0 however heavy it is.
-- **Can the player cross a corner?** Taken as no. A diagonal step can load more than any crossing
-  that's listed.
-- **Should a world that changes during the survey be refused?** Taken as no, since that needs a
-  snapshot or a second pass. An asset that's moved to a folder that has been read already is missed.
-- **Does a link from a square to `..` really load the whole world?** Taken as yes, like a link to
-  any other folder, since that never counts too little.
+- **Should `--keep` refuse a folder that has something unreadable below it?** Taken as yes, as for
+  a folder that can't be read itself, since an asset that I asked to keep could be hidden there. A
+  broken link, a loop of links, a pipe, a socket or a device hides nothing, and is passed over.
+- **Can a file that's named as a square be cut?** A square that's a file, or a link to one, can't be
+  measured, but another square may load that file. Taken as no, and it counts as kept. Deleting it
+  with all its names would take the square off the map, and the "after" figures would be wrong.
 
 ## Rules that must always hold
 
@@ -27,10 +18,13 @@
    marked within budget.
 5. A crossing costs just the bytes that I need after it and didn't have before it, and no worse
    crossing is left off the list.
-6. The survey never changes my world.
+6. The survey never changes my world, and neither does planning cuts.
+7. If I make all the listed cuts and survey again, I get exactly the "after" figures.
+8. An asset that I asked to keep is never cut, and no asset is cut twice.
 
 ## Other rules
 
+- The game loads a square around the player, unless `--shape circle` is given.
 - Two names are one asset if they lead to the same device and inode. Copies are separate assets.
 - An asset is shown by its real path, relative to the world if it's inside. With hard links, that's
   the first name that the survey met.
@@ -52,4 +46,25 @@
   the square that they leave, and from one square in the order left, right, up, down on the map.
 - Coordinates may have leading zeros, and have to fit in a signed 32-bit number. A world is refused
   if one doesn't, if two names are the same square, or if it has no squares.
-- The survey isn't a snapshot. If a file is seen at two lengths, the longer one counts.
+- The survey isn't a snapshot, and a world that changes during it isn't refused. If a file is seen
+  at two lengths, the longer one counts.
+
+## Other rules for `--cuts`
+
+- An area is all the over-budget spots that are joined by shared sides. Every area is counted, and
+  `--top` of them are listed, in order of their heaviest spots before any cuts.
+- The listed areas are planned in order, each with the earlier cuts made. An area gets up to N cuts
+  of its own. Each is for its heaviest spot that's still over budget, passing over any whose kept
+  assets alone are over budget.
+- Of the assets there that are neither kept nor cut, the cut is the shortest that alone brings the
+  spot's total down to the budget, or else the longest. Ties go by the path that's shown.
+- "Used by" gives every square that reaches the asset, however far away.
+- Every "after" figure assumes all the cuts in the report, including later areas'. Cuts don't mend
+  anything that couldn't be measured.
+- Up to four squares are named, row by row. More are given as a count and the corners of the
+  smallest rectangle that holds them.
+- The section is left out if no spot is over budget. The rest of the report and the exit code
+  describe the world as it is.
+- Keeping something that no square loads is harmless, even a pipe or a device. `--keep` without
+  `--cuts` is refused with exit code 2, and so is a PATH that's empty, leads nowhere or can't be
+  read, even if no spot is over budget.

@@ -67,6 +67,14 @@ held in memory once, however many squares link to it. Naming the assets under a 
 goes through all that it loads, so with 100,000 shared assets `--top 1000` takes 8 s. `--assets 0`
 skips that.
 
+These aren't measured, and so can't fail the survey:
+
+- **A misspelled square,** such as `3-4`. It can't be told from a folder of shared assets, so it's
+  only named in the heading.
+- **A place with no folder.** It gets no total and no crossings, even between two heavy squares. An
+  empty folder makes it a square.
+- **A diagonal step,** which can load more than any crossing that's listed.
+
 Survey a world while nothing is changing it. An asset that's added or moved during the survey may be
 missed, with no warning.
 
