@@ -235,3 +235,47 @@ pub fn squares_near(
 
   found
 }
+
+// Returns the indexes of the squares at which any of `others` is loaded. `rows` is the route along
+// the world's rows.
+pub fn squares_near_any(
+  rows: [Stop],
+  neighborhood: Neighborhood,
+  others: Set<Size>,
+  world: World,
+) -> Set<Size> {
+  var found = Set<Size>()
+
+  // Both ways give the same answer. This one is quicker until the neighborhoods would fill the map.
+  side = 2 * neighborhood.radius + 1
+  if others.size <= rows.size / side / side {
+    for other in others {
+      found.extend(squares_near(rows, neighborhood, world.squares[other].spot, world))
+    }
+
+    return found
+  }
+
+  targets = rows.filter(stop => others.has(stop.square))
+  for stop in rows {
+    if others.has(stop.square) or is_any_near(targets, neighborhood, stop.spot) {
+      _ = found.add(stop.square)
+    }
+  }
+
+  found
+}
+
+// Whether any of `stops`, which are in order along the rows, is loaded at `center`.
+fn is_any_near(stops: [Stop], neighborhood: Neighborhood, center: Spot) -> Bool {
+  nearby = band(stops, :rows, center.y, neighborhood.radius)
+  var done = 0
+  while done < nearby.size {
+    line = first_line(nearby[done..], :rows)
+    (start, end) = stops_near(line, :rows, line[0].spot.y, neighborhood, center)
+    if start < end { return true }
+    done += line.size
+  }
+
+  false
+}
