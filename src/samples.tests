@@ -77,3 +77,14 @@ pub fn has_problem(world: World, squares: [Square]) -> Bool {
     square => folders_of(world, square).any(folder => not world.folders[folder].problems.is_empty())
   )
 }
+
+// The world once these assets have been deleted from every folder.
+pub fn without(world: World, assets: [Size]) -> World {
+  World {
+    ..world,
+    folders: world.folders.map(folder => Folder {
+      ..folder,
+      assets: folder.assets.filter(i => not assets.has(i)),
+    }),
+  }
+}

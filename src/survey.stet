@@ -72,6 +72,12 @@ pub fn survey(world: World, neighborhood: Neighborhood) -> Survey {
   Survey { readings: rows.readings, crossings: rows.crossings + columns.crossings }
 }
 
+// Returns the readings in the order of the world's squares.
+pub fn Survey.by_square(self, world: World) -> List<Reading> {
+  by_spot = Map.of(@readings, reading => (reading.spot, reading))
+  world.squares.map(square => by_spot.get(square.spot) else panic("every square has a reading"))
+}
+
 fn sweep(world: World, neighborhood: Neighborhood, axis: Axis) -> Survey {
   claim result.is_exact(world, neighborhood) and result.joins_all(world, axis)
   claim result.readings.size == world.squares.size

@@ -117,7 +117,13 @@ pub fn new_assets(
   )
 }
 
-fn loaded_assets(world: World, rows: [Stop], neighborhood: Neighborhood, spot: Spot) -> Set<Size> {
+// Returns the same assets as `assets_at`, in no particular order.
+pub fn loaded_assets(
+  world: World,
+  rows: [Stop],
+  neighborhood: Neighborhood,
+  spot: Spot,
+) -> Set<Size> {
   proved require is_route(rows, world, :rows)
   claim every asset: Size {
     result.has(asset) == is_needed(world, neighborhood, spot, asset)
