@@ -4,6 +4,7 @@ import io
 import settings
 import system
 import ./budget { Budget, judge }
+import ./cuts
 import ./findings { leads_to_problem }
 import ./fresh_count { bytes_at }
 import ./neighborhood { Neighborhood, Radius, Shape }
@@ -20,8 +21,9 @@ data Options {
   radius: Radius,          // how many squares are loaded on each side of the player
   budget: MemorySize,      // such as 512M or 1.5G, in powers of 1,024
   shape: Shape = :square,  // the shape of the loaded area
-  top: Size = 5,           // how many spots and how many crossings to list
-  assets: Size = 3,        // how many assets to name under each
+  top: Size = 5,           // how many spots, crossings and areas to list
+  assets: Size = 3,        // how many assets to name under each spot and crossing
+  cuts: Size?,             // list the areas over budget, with up to N assets to cut in each
 }
 
 Options is cli.Cli {
@@ -65,7 +67,7 @@ spec fn deserves_to_pass(scanned: Scan, options: Options) -> Bool {
 }
 
 fn main() -> u8 {
-  // The survey never changes the world.
+  // Neither the survey nor planning cuts ever changes the world.
   claim never uses files except [files.read]
   claim never uses programs
 
@@ -95,7 +97,16 @@ fn run(options: Options) -> u8 {
   }
 
   found = survey.survey(scanned.world, request.neighborhood)
-  io.with_stdout(add => report.write(scanned, found, request, line => add("{line}\n"))) catch e {
+  plan = options.cuts.map(count => cuts.plan(scanned.world, found, cuts.Goal {
+    neighborhood: request.neighborhood,
+    budget: request.budget,
+    top: request.top,
+    cuts: count,
+  }))
+
+  io.with_stdout(
+    add => report.write(scanned, found, plan, request, line => add("{line}\n"))
+  ) catch e {
     return report_error(3, "the output is incomplete: {e.unquoted()}")
   }
 

@@ -1,9 +1,12 @@
 // The text that level designers read.
 import printf
+import ./areas { rank }
 import ./budget { Budget, Verdict, judge }
+import ./cuts { AreaPlan, Plan }
 import ./heat_map
 import ./lines as routes
 import ./neighborhood { Neighborhood }
+import ./patch
 import ./scan { Scan }
 import ./survey { Reading, Survey }
 import ./world { Problem, World }
@@ -17,15 +20,20 @@ pub data Request {
 }
 
 // Passes each line to `print`.
-pub fn write<E>(scan: Scan, survey: Survey, request: Request, print: fn(Str) fails E) {
+pub fn write<E>(scan: Scan, survey: Survey, plan: Plan?, request: Request, print: fn(Str) fails E) {
   print_all(heading(scan, request), print)
   print("")
   heat_map.draw(survey.readings, request.budget, print)
   print("")
   print_section("Heaviest spots", heaviest_spots(scan.world, survey, request), print)
   print_section("Worst crossings", worst_crossings(scan.world, survey, request), print)
+  if plan is some(cuts) and cuts.area_count > 0 {
+    title = "Areas over budget: {cuts.area_count.with_commas()}"
+    print_section(title, plan_lines(scan.world, cuts, request.budget), print)
+  }
+
   print_section("Couldn't be measured", problem_lines(scan.world), print)
-  print(summary(survey, request.budget))
+  print("Spots: {tally(survey.readings, request.budget)}")
 }
 
 fn print_section<E>(title: Str, lines: [Text], print: fn(Str) fails E) {
@@ -127,6 +135,40 @@ fn share(bytes: i128, total: i128, label: Str) -> Text {
   "{size(bytes).pad_start(14)} {percent.text().pad_start(3)}%  {label}"
 }
 
+fn plan_lines(world: World, plan: Plan, budget: Budget) -> List<Text> {
+  var lines = plan.listed.flat_map(listed => area_lines(world, plan, listed, budget))
+  lines.push("  World after all cuts: {tally(plan.after, budget)}")
+  lines
+}
+
+fn area_lines(world: World, plan: Plan, listed: AreaPlan, budget: Budget) -> List<Text> {
+  area = listed.area
+  var lines: List<Text> = [
+    "  {square_names(world, area.spots)}: {heaviest(plan.before[area.heaviest])}",
+  ]
+  for cut in listed.cuts {
+    asset = world.assets[cut.asset]
+    lines.push("    cut {exact_size(asset.length)}: {asset.path}, used by {cut.used_by.name()}")
+  }
+
+  if not listed.hopeless.is_empty() {
+    lines.push("    kept assets alone are over budget at {square_names(world, listed.hopeless)}")
+  }
+
+  after = area.spots.map(i => plan.after[i])
+  first = after.min_by(reading => rank(reading)) else panic("an area has a spot")
+  lines.push("    after: {tally(after, budget)}; {heaviest(first)}")
+  lines
+}
+
+fn square_names(world: World, squares: [Size]) -> Text {
+  patch.of(squares.map(i => world.squares[i].spot)).name()
+}
+
+fn heaviest(reading: Reading) -> Text {
+  "heaviest {reading.spot.name()}, {exact_size(reading.bytes)}"
+}
+
 fn problems(world: World) -> List<Problem> {
   claim every folder in world.folders {
     every problem in folder.problems { result.has(problem) }
@@ -157,15 +199,15 @@ fn problem_lines(world: World) -> List<Text> {
 
 fn problem_line(problem: Problem) -> Text { "  {problem.path}: {problem.reason}" }
 
-fn summary(survey: Survey, budget: Budget) -> Text {
-  over = count(survey, budget, :over)
-  unverified = count(survey, budget, :unverified)
-  within = count(survey, budget, :within)
-  "Spots: {over} over budget, {unverified} unverified, {within} within budget"
+fn tally(readings: [Reading], budget: Budget) -> Text {
+  over = count(readings, budget, :over)
+  unverified = count(readings, budget, :unverified)
+  within = count(readings, budget, :within)
+  "{over} over budget, {unverified} unverified, {within} within budget"
 }
 
-fn count(survey: Survey, budget: Budget, verdict: Verdict) -> Text {
-  survey.readings.count(reading => judge(reading, budget) == verdict).with_commas()
+fn count(readings: [Reading], budget: Budget, verdict: Verdict) -> Text {
+  readings.count(reading => judge(reading, budget) == verdict).with_commas()
 }
 
 fn size(bytes: i128) -> Text {
