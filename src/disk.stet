@@ -28,8 +28,8 @@ spec fn Identity.is_of(self, stat: io.Stat) -> Bool {
   @device == stat.device and @inode == stat.inode
 }
 
-// Every path here is one that the system resolved, plus a name from a listing. Following links
-// wherever they lead is the point of the survey.
+// Every path here is one that the system resolved, plus a name from a listing or a path
+// from --keep. Following links wherever they lead is the point of the survey.
 fn to_path(path: Str) -> Path { system.any_path(path) }
 
 pub fn join(folder: Str, name: Str) -> Text { "{folder.trim_suffix("/")}/{name}" }
@@ -57,6 +57,12 @@ pub fn look_up(path: Str) -> Entry {
     some(stat) if stat.kind == :link => Entry { path, is_link: true, target: follow(path) }
     some(stat) => Entry { path, target: target_of(stat) }
   }
+}
+
+// Like `look_up`, but fails if the path leads nowhere.
+pub fn look_up_existing(path: Str) -> Entry {
+  if io.stat(to_path(path)) is none { fail io.error(to_path(path), :missing) }
+  look_up(path)
 }
 
 pub fn names_in(folder: Str) -> List<Text> { io.list_names(to_path(folder)) }
@@ -98,6 +104,14 @@ pub fn Entry.real_path(self, identity: Identity) -> Text {
   path = io.real_path(to_path(@path))
   if not is_at(identity, path) { fail io.error(to_path(@path), :changed) }
   path
+}
+
+// Whether the system says that there's no file or folder here, as with a broken link, a loop of
+// links or a pipe. It's false if the system can't tell.
+pub fn Entry.is_dead_end(self) -> Bool {
+  found = io.stat(to_path(@path)) catch e { return @is_link and e.reason == :invalid }
+  stat = found else return true
+  target_of(stat) is :unmeasurable(_)
 }
 
 // A link may be repointed or a folder renamed between two calls, so that they're about different
