@@ -7,6 +7,7 @@ import ./budget { Budget, judge }
 import ./cuts
 import ./findings { leads_to_problem }
 import ./fresh_count { bytes_at }
+import ./keep { CantKeep }
 import ./neighborhood { Neighborhood, Radius, Shape }
 import ./report
 import ./scan { Scan, ScanError }
@@ -24,10 +25,15 @@ data Options {
   top: Size = 5,           // how many spots, crossings and areas to list
   assets: Size = 3,        // how many assets to name under each spot and crossing
   cuts: Size?,             // list the areas over budget, with up to N assets to cut in each
-}
+  keep: List<Text>,        // never cut this file, or what this folder reaches (relative to WORLD)
+} where keep.is_empty() or cuts is not none, "--keep needs --cuts"
 
 Options is cli.Cli {
-  world as "WORLD", radius as "-r --radius", budget as "-b --budget SIZE", shape as "--shape"
+  world as "WORLD",
+  radius as "-r --radius",
+  budget as "-b --budget SIZE",
+  shape as "--shape",
+  keep as "--keep PATH"
 }
 
 data MemorySize { bytes: Budget }
@@ -77,12 +83,13 @@ fn main() -> u8 {
 
 fn run(options: Options) -> u8 {
   claim if result <= 1 {
-    any scan.scan(_) returned scanned { (result == 0) == deserves_to_pass(scanned, options) }
+    any scan.scan(_, _) returned scanned { (result == 0) == deserves_to_pass(scanned, options) }
   }
 
-  scanned = scan.scan(options.world.path()) catch e {
+  scanned = scan.scan(options.world.path(), options.keep) catch e {
     return report_error(2, match e {
       io.Error(error) => error.unquoted()
+      CantKeep(kept) => "--keep {kept.path}: {kept.reason}"
       OffTheMap(square) => "{square.name}: a coordinate has to fit in 32 bits"
       ScanError(:no_squares) => "{options.world.text()}: no folder is named as a square, like 3_-4"
       ScanError(:same_square(first, second)) => "{first} and {second} name the same square"
@@ -97,13 +104,7 @@ fn run(options: Options) -> u8 {
   }
 
   found = survey.survey(scanned.world, request.neighborhood)
-  plan = options.cuts.map(count => cuts.plan(scanned.world, found, cuts.Goal {
-    neighborhood: request.neighborhood,
-    budget: request.budget,
-    top: request.top,
-    cuts: count,
-  }))
-
+  plan = plan_cuts(scanned, found, request, options.cuts)
   io.with_stdout(
     add => report.write(scanned, found, plan, request, line => add("{line}\n"))
   ) catch e {
@@ -112,6 +113,17 @@ fn run(options: Options) -> u8 {
 
   proof readings_decide(scanned, options, found)
   exit_code(found.readings, request.budget)
+}
+
+// Returns none unless cuts were asked for.
+fn plan_cuts(scanned: Scan, found: Survey, request: report.Request, count: Size?) -> cuts.Plan? {
+  cuts.plan(scanned.world, found, cuts.Goal {
+    neighborhood: request.neighborhood,
+    budget: request.budget,
+    top: request.top,
+    cuts: try count,
+    kept: scanned.kept,
+  })
 }
 
 proof fn readings_decide(scanned: Scan, options: Options, found: Survey) {

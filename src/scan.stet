@@ -7,6 +7,7 @@ import ./findings {
   sees_problem,
 }
 import ./fresh_count { lists }
+import ./keep
 import ./reach { has_path, longer_path, spreads }
 import ./world { Asset, Folder, Problem, Spot, Square, World }
 
@@ -17,19 +18,25 @@ const folders_per_batch = 512
 pub type ScanError = no_squares | same_square(first: Text, second: Text)
 
 // `other_folders` names those at the top that aren't squares, so that a misspelled one is noticed.
-pub data Scan { world: World, other_folders: List<Text>, findings: ProofOnly<Findings> }
+// `kept` has the assets that mustn't be cut.
+pub data Scan {
+  world: World,
+  other_folders: List<Text>,
+  kept: Set<Size>,
+  findings: ProofOnly<Findings>,
+}
 
-pub fn scan(top: Path) -> Scan {
+pub fn scan(top: Path, kept_paths: [Text] = []) -> Scan {
   claim if succeeds {
     result.findings.match_world(result.world) and result.findings.are_complete(result.world)
   }
 
   root = io.real_path(top)
-  scan_names(root, disk.names_in(root))
+  scan_names(root, disk.names_in(root), keep.find(root, kept_paths))
 }
 
 // `top_names` are those in the world's folder, whose real path is `root`.
-fn scan_names(root: Str, top_names: [Text]) -> Scan {
+fn scan_names(root: Str, top_names: [Text], kept_files: Set<Identity>) -> Scan {
   claim if succeeds {
     result.findings.match_world(result.world) and result.findings.are_complete(result.world)
   }
@@ -50,7 +57,7 @@ fn scan_names(root: Str, top_names: [Text]) -> Scan {
   }
 
   var catalog = Catalog { root }, names = Map<Spot, Text>(), homes = List<(Spot, Size)>()
-  var other_folders = List<Text>()
+  var other_folders = List<Text>(), misplaced_files = List<Identity>()
   for done, name in top_names {
     invariant every spot: Spot { catalog.places.has(:square(spot)) == names.has(spot) }
     invariant every earlier in top_names[..done] {
@@ -68,13 +75,17 @@ fn scan_names(root: Str, top_names: [Text]) -> Scan {
     if names.get(spot) is some(first) { fail ScanError.same_square(first, name) }
     names[spot] = name
     homes.push((spot, catalog.add_square(spot, entry)))
+
+    // Deleting this file with all its names would take the square off the map.
+    if entry.target is :file(identity, _) { misplaced_files.push(identity) }
   }
 
   if homes.is_empty() { fail ScanError.no_squares }
   catalog.list_all()
 
+  kept = catalog.assets_among(kept_files.keys() + misplaced_files)
   spec findings = catalog.findings()
-  Scan { world: catalog.into_world(homes), other_folders, findings: proof_only(findings) }
+  Scan { world: catalog.into_world(homes), other_folders, kept, findings: proof_only(findings) }
 }
 
 // A folder that has been found, and is still to be listed.
@@ -253,6 +264,16 @@ fn Catalog.new_folder(edit self, place: Place) -> Size {
   @subfolders.push([])
   @places = proof_only(@places + [place])
   @folders.size - 1
+}
+
+// Returns the assets that are among the files. A file that no square reaches isn't an asset.
+fn Catalog.assets_among(self, files: [Identity]) -> Set<Size> {
+  var assets = Set<Size>()
+  for file in files {
+    if @asset_indexes.get(file) is some(asset) { _ = assets.add(asset) }
+  }
+
+  assets
 }
 
 // `homes` has each square's spot, and the folder that `add_square` returned for it.
