@@ -1,5 +1,8 @@
 #!/usr/bin/env python3
-"""Checks the built program, $PROGRAM, against a fresh count of real folders at every spot."""
+"""Checks the built program, $PROGRAM, against a fresh count of real folders at every spot.
+
+It also makes the cuts that the program lists, and surveys again.
+"""
 import os
 import random
 import re
@@ -85,8 +88,77 @@ def check(seed, side, radius, shape):
     assert sorted(listed) == sorted(expected), (seed, set(listed) ^ expected)
 
 
+def report_on(top, options):
+    run = subprocess.run([os.environ["PROGRAM"], top, *options], capture_output=True, text=True)
+    assert run.returncode <= 1, run.stderr
+    return run.stdout
+
+
+def spots_in(report):
+    """Returns each listed spot's total and verdict."""
+    listed = re.findall(r"^  (-?\d+)_(-?\d+): \d.*?([\d,]+) (?:B|bytes\)), (\w+)", report, re.M)
+    return {(int(x), int(y)): (int(n.replace(",", "")), verdict) for x, y, n, verdict in listed}
+
+
+def area_around(start, spots):
+    area = [start]
+    for x, y in area:
+        for side in [(x + 1, y), (x - 1, y), (x, y + 1), (x, y - 1)]:
+            if side not in area and side in spots and spots[side][1] == "over":
+                area.append(side)
+    return area
+
+
+def delete_everywhere(top, paths):
+    """Deletes the files at `paths`, with all their names and links."""
+    doomed = {os.stat(f"{top}/{path}").st_ino for path in paths}
+    assert len(doomed) == len(paths), "an asset is cut twice"
+    names = [f"{folder}/{name}" for folder, _, files in os.walk(top) for name in files]
+    for name in [name for name in names if os.path.exists(name) and os.stat(name).st_ino in doomed]:
+        os.remove(name)
+
+
+def files_below(path):
+    assets = {}
+    collect(path, assets, set())
+    return assets
+
+
+def check_cuts(seed, radius, shape):
+    top = f"cut{seed}"
+    spots = make_world(top, 12, random.Random(seed))
+    totals = [sum(count_afresh(top, spots, spot, radius, shape)[0].values()) for spot in spots]
+    options = f"-r {radius} -b {sorted(totals)[len(totals) * 2 // 3]} --shape {shape}".split()
+    every_spot = [*options, "--top", "1000", "--assets", "0"]
+    before, kept = spots_in(report_on(top, every_spot)), files_below(f"{top}/packs/0")
+    assert len(before) == len(spots)
+
+    plan = report_on(top, [*options, "--cuts", "3", "--keep", "packs/0"])
+    cuts = re.findall(r"^    cut .*?: (.+), used by", plan, re.M)
+    assert cuts, seed
+    delete_everywhere(top, cuts)
+    assert files_below(f"{top}/packs/0") == kept, seed
+
+    again = report_on(top, every_spot)
+    after = spots_in(again)
+    assert f"  World after all cuts: {again.split('Spots: ')[-1]}" in plan, seed
+    starts = re.findall(r": heaviest (-?\d+)_(-?\d+),", plan)
+    for (x, y), line in zip(starts, re.findall(r"^    after: (.*)", plan, re.M), strict=True):
+        area = area_around((int(x), int(y)), before)
+        count = [after[spot][1] for spot in area].count
+        worst = "{}_{}".format(*min(area, key=lambda spot: (-after[spot][0], spot[1], spot[0])))
+        total = re.search(rf"^  {worst}: (.*?), [a-z]", again, re.M)[1]
+        assert line == (
+            f"{count('over')} over budget, {count('unverified')} unverified, "
+            f"{count('within')} within budget; heaviest {worst}, {total}"
+        ), seed
+
+
 for seed in range(10):
     check(seed, side=9, radius=seed // 2, shape=["square", "circle"][seed % 2])
 
 # This one has more folders than are listed in one batch.
 check(10, side=40, radius=2, shape="circle")
+
+for seed in range(12):
+    check_cuts(seed, radius=seed // 4, shape=["square", "circle"][seed % 2])

@@ -47,6 +47,8 @@ printf x > "$odd/$odd"
 ln -s "../../$odd" "w/0_0/$odd"
 survey 1 w -r 0 -b 8G
 expect_text '1 over budget, 0 unverified, 2 within'
+survey 1 w -r 0 -b 8G --cuts 1 --keep "../$odd/$odd"
+expect_text 'cut 8.0 GiB'
 rm "w/0_0/$odd"
 
 # Nothing that can't be measured passes, and a pipe doesn't stall the survey.
@@ -74,13 +76,18 @@ mkdir -p "deep/0_0/$(for i in $(seq 17); do printf '%s/' "$long"; done)"
 survey 1 deep -r 0 -b 1T
 expect_text 'the path is too long'
 expect_text '0 over budget, 1 unverified, 0 within'
+survey 2 deep -r 0 -b 1T --cuts 1 --keep 0_0
 rm -r deep
 
-# The survey changes nothing, and doesn't fill in a sparse file.
+# Neither the survey nor planning cuts changes anything, or fills in a sparse file.
 describe() { ls -lRAis --time=ctime --time-style=full-iso w shared; }
 ln -s gone w/0_0/bad
 before=$(describe)
 survey 1 w -r 1 -b 1T
+survey 1 w -r 1 -b 1G --cuts 5 --keep /dev/null
+expect_text 'cut 8.0 GiB'
+survey 1 w -r 1 -b 1G --cuts 5 --keep "$PWD/shared"
+expect_text 'kept assets alone are over budget at 0_0, 1_0, 2_0'
 [ "$(describe)" = "$before" ] || { echo "the survey changed the world"; exit 1; }
 rm w/0_0/bad
 
