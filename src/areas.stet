@@ -1,6 +1,6 @@
 // Groups the spots that are over budget into areas.
 import ./budget { Budget }
-import ./reach { reachable }
+import ./reach { empty_path, reachable, spreads }
 import ./survey { Reading }
 import ./world { Spot }
 
@@ -9,15 +9,36 @@ pub data Area { heaviest: Size, spots: List<Size> }
 
 // Returns every area, in order of its heaviest spot.
 pub fn find(readings: [Reading], budget: Budget) -> List<Area> {
+  // The areas hold just the spots that are over budget.
+  claim every i, reading in readings {
+    (reading.bytes > budget) == any area in result { area.spots.has(i) }
+  }
+
   var over = List.filled_by(readings.size, i => Size(i)).filter(i => readings[i].bytes > budget)
   over.sort_by(i => rank(readings[i]))
 
+  prove every i in over { i < readings.size and readings[i].bytes > budget }
   borders = shared_sides(readings, over)
   var areas = List<Area>(), placed = Set<Size>()
-  for heaviest in over {
+  for done, heaviest in over {
+    invariant every i: Size {
+      placed.has(i) == any area in areas { area.spots.has(i) }
+    }
+
+    invariant every area in areas {
+      every i in area.spots { over.has(i) }
+    }
+
+    invariant every i in over[..done] { placed.has(i) }
+
     if placed.has(heaviest) { continue }
 
     spots = reachable(borders, [heaviest]).keys()
+    proof empty_path(borders, heaviest)
+    prove every i in spots { over.has(i) } by {
+      spreads(borders, j => any each in over { each == j }, heaviest, i)
+    }
+
     placed.extend(spots)
     areas.push(Area { heaviest, spots })
   }
@@ -32,7 +53,12 @@ pub fn rank(reading: Reading) -> (i128, Int, Int) {
 
 // Returns, by reading, those of `over` that share a side with it.
 fn shared_sides(readings: [Reading], over: [Size]) -> List<List<Size>> {
+  claim every sides in result {
+    every i in sides { over.has(i) }
+  }
+
   indexes = Map.of(over, i => ((Int(readings[i].spot.x), Int(readings[i].spot.y)), i))
+  prove every _, i in indexes { over.has(i) }
   readings.map(reading => sides_of(reading.spot).filter_map(side => indexes.get(side)))
 }
 

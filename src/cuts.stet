@@ -1,11 +1,15 @@
 // Plans which assets to cut, one area after another.
 import ./areas { Area, rank }
 import ./budget { Budget }
+import ./fresh_count { asset_length, bytes_among, bytes_at, is_in, is_needed, problem_at }
 import ./ledger { Ledger }
 import ./neighborhood { Neighborhood }
 import ./patch { Patch }
 import ./survey { Reading, Survey }
-import ./world { World }
+import ./world { Asset, Spot, World }
+import ./worst { spot_outranks }
+
+part proofs/cuts
 
 pub data Goal {
   neighborhood: Neighborhood,
@@ -31,17 +35,96 @@ pub data Plan {
   after: List<Reading>,
 }
 
+pub spec fn has_cut(cuts: [Cut], asset: Int) -> Bool {
+  any cut in cuts { cut.asset == asset }
+}
+
+pub spec fn is_cut(listed: [AreaPlan], asset: Int) -> Bool {
+  any each in listed { has_cut(each.cuts, asset) }
+}
+
+pub spec fn cuts_nothing_twice(listed: [AreaPlan]) -> Bool {
+  every j, each in listed {
+    has_no_repeat(each.cuts) and every cut in each.cuts {
+      every i in 0..j { not has_cut(listed[i].cuts, cut.asset) }
+    }
+  }
+}
+
+pub spec fn spares(listed: [AreaPlan], kept: Set<Size>) -> Bool {
+  every each in listed {
+    every cut in each.cuts { not kept.has(cut.asset) }
+  }
+}
+
+// Each "after" reading is a fresh count at its square, without the assets that are cut.
+pub spec fn Plan.foretells(self, world: World, neighborhood: Neighborhood) -> Bool {
+  @after.size == world.squares.size and every i, reading in @after {
+    reading.spot == world.squares[i].spot
+      and reading.bytes
+        == bytes_among(world, neighborhood, reading.spot, asset => not is_cut(@listed, asset))
+      and reading.is_incomplete == problem_at(world, neighborhood, reading.spot)
+  }
+}
+
+spec fn kept_bytes(world: World, goal: Goal, spot: Spot) -> Int {
+  bytes_among(world, goal.neighborhood, spot, asset => is_in(goal.kept, asset))
+}
+
+// The area has all the cuts that it may, or else only its hopeless spots are still over budget.
+spec fn AreaPlan.is_finished(self, readings: [Reading], goal: Goal) -> Bool {
+  @cuts.size == goal.cuts
+    or (@cuts.size < goal.cuts and every i in @area.spots {
+      @hopeless.has(i) or (i < readings.size and readings[i].bytes <= goal.budget)
+    })
+}
+
+spec fn AreaPlan.knows_hopeless(self, world: World, goal: Goal) -> Bool {
+  every i, square in world.squares {
+    @hopeless.has(i) == (@area.spots.has(i) and kept_bytes(world, goal, square.spot) > goal.budget)
+  }
+}
+
 // `found` is the world's survey.
 pub fn plan(world: World, found: Survey, goal: Goal) -> Plan {
+  proved require found.is_exact(world, goal.neighborhood)
+  claim result.foretells(world, goal.neighborhood)
+  claim spares(result.listed, goal.kept) and cuts_nothing_twice(result.listed)
+  claim result.listed.size == min(goal.top, result.area_count)
+  claim every each in result.listed {
+    each.is_finished(result.after, goal) and each.knows_hopeless(world, goal)
+  }
+
   var ledger = Ledger.new(world, goal.neighborhood, found)
   before = copy ledger.readings
   all = areas.find(before, goal.budget)
   is_hopeless = find_hopeless(world, goal)
 
   var listed = List<AreaPlan>()
-  for area in all.first_items(goal.top) {
+  for done, area in all.first_items(goal.top) {
+    invariant ledger.is_in_step(world) and ledger.neighborhood == goal.neighborhood
+    invariant listed.size == done
+      and every asset: Size { ledger.gone.has(asset) == is_cut(listed, asset) }
+    invariant spares(listed, goal.kept) and cuts_nothing_twice(listed)
+    invariant every each in listed {
+      each.is_finished(ledger.readings, goal) and each.knows_hopeless(world, goal)
+    }
+
     cuts = cut_down(edit ledger, world, area.spots.filter(i => not is_hopeless[i]), goal)
     listed.push(AreaPlan { area, cuts, hopeless: area.spots.filter(i => is_hopeless[i]) })
+  }
+
+  prove every square in world.squares {
+    bytes_among(world, goal.neighborhood, square.spot, asset => not is_in(ledger.gone, asset))
+      == bytes_among(world, goal.neighborhood, square.spot, asset => not is_cut(listed, asset))
+  } by {
+    same_assets(
+      world,
+      goal.neighborhood,
+      square.spot,
+      asset => not is_in(ledger.gone, asset),
+      asset => not is_cut(listed, asset),
+    )
   }
 
   Plan { area_count: all.size, listed, before, after: ledger.readings }
@@ -49,6 +132,11 @@ pub fn plan(world: World, found: Survey, goal: Goal) -> Plan {
 
 // Returns, by square, whether the kept assets alone are over budget there.
 fn find_hopeless(world: World, goal: Goal) -> List<Bool> {
+  claim result.size == world.squares.size
+  claim every i, square in world.squares {
+    result[i] == (kept_bytes(world, goal, square.spot) > goal.budget)
+  }
+
   if goal.kept.is_empty() { return List.filled(world.squares.size, false) }
 
   var kept_only = copy world
@@ -57,13 +145,46 @@ fn find_hopeless(world: World, goal: Goal) -> List<Bool> {
   }
 
   readings = survey.survey(kept_only, goal.neighborhood).by_square(kept_only)
+  prove every square in world.squares {
+    bytes_at(kept_only, goal.neighborhood, square.spot) == kept_bytes(world, goal, square.spot)
+  } by {
+    only_kept(world, kept_only, goal, square.spot)
+  }
+
   readings.map(reading => reading.bytes > goal.budget)
 }
 
 // Makes one area's cuts. None of `spots` is hopeless.
 fn cut_down(edit ledger: Ledger, world: World, spots: [Size], goal: Goal) -> List<Cut> {
+  proved require ledger.is_in_step(world)
+  claim ledger.is_in_step(world) and ledger.neighborhood == old ledger.neighborhood
+  claim every asset: Size {
+    ledger.gone.has(asset) == ((old ledger.gone).has(asset) or has_cut(result, asset))
+  }
+
+  claim has_no_repeat(result) and every cut in result {
+    not goal.kept.has(cut.asset) and not (old ledger.gone).has(cut.asset)
+  }
+
+  claim every i, reading in ledger.readings { reading.bytes <= (old ledger.readings)[i].bytes }
+  claim result.size == goal.cuts
+    or (result.size < goal.cuts and all_fit(ledger.readings, spots, goal.budget))
+
   var cuts = List<Cut>()
   while cuts.size < goal.cuts {
+    invariant ledger.is_in_step(world) and ledger.neighborhood == old ledger.neighborhood
+    invariant every asset: Size {
+      ledger.gone.has(asset) == ((old ledger.gone).has(asset) or has_cut(cuts, asset))
+    }
+
+    invariant has_no_repeat(cuts) and every cut in cuts {
+      not goal.kept.has(cut.asset) and not (old ledger.gone).has(cut.asset)
+    }
+
+    invariant every i, reading in ledger.readings {
+      reading.bytes <= (old ledger.readings)[i].bytes
+    }
+
     asset = next_cut(ledger, world, spots, goal) else break
     users = ledger.cut(world, asset)
     cuts.push(Cut { asset, used_by: patch.of(users.map(i => world.squares[i].spot)) })
@@ -72,8 +193,52 @@ fn cut_down(edit ledger: Ledger, world: World, spots: [Size], goal: Goal) -> Lis
   cuts
 }
 
+spec fn can_cut(ledger: Ledger, world: World, goal: Goal, spot: Spot, asset: Size) -> Bool {
+  is_needed(world, ledger.neighborhood, spot, asset)
+    and not goal.kept.has(asset)
+    and not ledger.gone.has(asset)
+}
+
+// Whether `a` is a better cut than `b`, for a spot that's `excess` bytes over budget.
+spec fn is_better(a: Asset, b: Asset, excess: Int) -> Bool {
+  if a.length == b.length {
+    a.path < b.path
+  } else if b.length >= excess {
+    excess <= a.length < b.length
+  } else {
+    a.length > b.length
+  }
+}
+
+spec fn is_best_cut(
+  ledger: Ledger,
+  world: World,
+  goal: Goal,
+  reading: Reading,
+  asset: Size,
+) -> Bool {
+  asset < world.assets.size
+    and can_cut(ledger, world, goal, reading.spot, asset)
+    and every i, other in world.assets {
+      if can_cut(ledger, world, goal, reading.spot, i) {
+        not is_better(other, world.assets[asset], reading.bytes - goal.budget)
+      }
+    }
+}
+
 // Returns the asset to cut for the heaviest of `spots`, or none if they all fit.
 fn next_cut(ledger: Ledger, world: World, spots: [Size], goal: Goal) -> Size? {
+  proved require ledger.is_in_step(world)
+  claim every i in spots { i < ledger.readings.size }
+  claim (result is none) == all_fit(ledger.readings, spots, goal.budget)
+  claim if result is some(asset) {
+    any i in spots {
+      every other in spots {
+        not spot_outranks(ledger.readings[other], ledger.readings[i])
+      } and is_best_cut(ledger, world, goal, ledger.readings[i], asset)
+    }
+  }
+
   heaviest = try spots.min_by(i => rank(ledger.readings[i]))
   excess = ledger.readings[heaviest].bytes - goal.budget
   if excess <= 0 { return none }
@@ -84,6 +249,13 @@ fn next_cut(ledger: Ledger, world: World, spots: [Size], goal: Goal) -> Size? {
 
 // Returns the shortest that alone saves `excess` bytes, or else the longest. Ties go by path.
 fn choose(world: World, candidates: [Size], excess: i128) -> Size? {
+  claim (result is none) == candidates.is_empty()
+  claim if result is some(chosen) {
+    candidates.has(chosen) and chosen < world.assets.size and every i in candidates {
+      i < world.assets.size and not is_better(world.assets[i], world.assets[chosen], excess)
+    }
+  }
+
   candidates.min_by(i => {
     asset = world.assets[i]
     is_enough = asset.length >= excess

@@ -50,6 +50,26 @@ pub spec fn bytes_at(world: World, neighborhood: Neighborhood, spot: Spot) -> In
   })
 }
 
+// The same, with only the assets that `is_counted` picks.
+pub spec fn bytes_among(
+  world: World,
+  neighborhood: Neighborhood,
+  spot: Spot,
+  is_counted: fn(Int) -> Bool,
+) -> Int {
+  range_list(0, world.assets.size).sum(asset => {
+    if is_counted(asset) and is_needed(world, neighborhood, spot, asset) {
+      asset_length(world, asset)
+    } else {
+      0
+    }
+  })
+}
+
+pub spec fn is_in(set: Set<Size>, index: Int) -> Bool {
+  any each in set { each == index }
+}
+
 pub spec fn new_bytes(
   world: World,
   neighborhood: Neighborhood,

@@ -244,12 +244,27 @@ pub fn squares_near_any(
   others: Set<Size>,
   world: World,
 ) -> Set<Size> {
+  proved require is_route(rows, world, :rows), every other in others { other < world.squares.size }
+  claim every square in result { square < world.squares.size }
+  claim every i, square in world.squares {
+    result.has(i) == any other in others {
+      is_near(neighborhood, square.spot, world.squares[other].spot)
+    }
+  }
+
   var found = Set<Size>()
 
   // Both ways give the same answer. This one is quicker until the neighborhoods would fill the map.
   side = 2 * neighborhood.radius + 1
   if others.size <= rows.size / side / side {
     for other in others {
+      invariant every square in found { square < world.squares.size }
+      invariant every i, square in world.squares {
+        found.has(i) == any done in others {
+          not _rest.has(done) and is_near(neighborhood, world.squares[done].spot, square.spot)
+        }
+      }
+
       found.extend(squares_near(rows, neighborhood, world.squares[other].spot, world))
     }
 
@@ -257,7 +272,21 @@ pub fn squares_near_any(
   }
 
   targets = rows.filter(stop => others.has(stop.square))
-  for stop in rows {
+  prove every other in others {
+    any target in targets { target.spot == world.squares[other].spot }
+  } by {
+    prove visits(rows, other)
+  }
+
+  for done, stop in rows {
+    invariant every square in found { square < world.squares.size }
+    invariant every i, square in world.squares {
+      found.has(i)
+        == (visits(rows[..done], i) and any other in others {
+          is_near(neighborhood, square.spot, world.squares[other].spot)
+        })
+    }
+
     if others.has(stop.square) or is_any_near(targets, neighborhood, stop.spot) {
       _ = found.add(stop.square)
     }
@@ -268,9 +297,14 @@ pub fn squares_near_any(
 
 // Whether any of `stops`, which are in order along the rows, is loaded at `center`.
 fn is_any_near(stops: [Stop], neighborhood: Neighborhood, center: Spot) -> Bool {
+  proved require is_in_order(stops, :rows)
+  claim result == any stop in stops { is_near(neighborhood, center, stop.spot) }
+
   nearby = band(stops, :rows, center.y, neighborhood.radius)
   var done = 0
   while done < nearby.size {
+    invariant every stop in nearby[..done] { not is_near(neighborhood, center, stop.spot) }
+
     line = first_line(nearby[done..], :rows)
     (start, end) = stops_near(line, :rows, line[0].spot.y, neighborhood, center)
     if start < end { return true }

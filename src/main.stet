@@ -117,6 +117,14 @@ fn run(options: Options) -> u8 {
 
 // Returns none unless cuts were asked for.
 fn plan_cuts(scanned: Scan, found: Survey, request: report.Request, count: Size?) -> cuts.Plan? {
+  proved require found.is_exact(scanned.world, request.neighborhood)
+  claim (result is none) == (count is none)
+  claim if result is some(plan) {
+    plan.foretells(scanned.world, request.neighborhood)
+      and cuts.spares(plan.listed, scanned.kept)
+      and cuts.cuts_nothing_twice(plan.listed)
+  }
+
   cuts.plan(scanned.world, found, cuts.Goal {
     neighborhood: request.neighborhood,
     budget: request.budget,

@@ -41,6 +41,13 @@ fn scan_names(root: Str, top_names: [Text], kept_files: Set<Identity>) -> Scan {
     result.findings.match_world(result.world) and result.findings.are_complete(result.world)
   }
 
+  // An asset is kept if it's one of the kept files, under whatever name it was found.
+  claim if succeeds {
+    every asset, file in result.findings.files {
+      if kept_files.has(file) { result.kept.has(asset) }
+    }
+  }
+
   // Every name of a square gets one, and no spot has two.
   claim if succeeds {
     every name in top_names {
@@ -268,6 +275,9 @@ fn Catalog.new_folder(edit self, place: Place) -> Size {
 
 // Returns the assets that are among the files. A file that no square reaches isn't an asset.
 fn Catalog.assets_among(self, files: [Identity]) -> Set<Size> {
+  proved require @is_in_step()
+  claim every asset, file in @files { result.has(asset) == files.has(file) }
+
   var assets = Set<Size>()
   for file in files {
     if @asset_indexes.get(file) is some(asset) { _ = assets.add(asset) }

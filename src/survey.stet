@@ -74,6 +74,11 @@ pub fn survey(world: World, neighborhood: Neighborhood) -> Survey {
 
 // Returns the readings in the order of the world's squares.
 pub fn Survey.by_square(self, world: World) -> List<Reading> {
+  claim result.size == world.squares.size
+  claim every i, reading in result {
+    reading.spot == world.squares[i].spot and @readings.has(reading)
+  }
+
   by_spot = Map.of(@readings, reading => (reading.spot, reading))
   world.squares.map(square => by_spot.get(square.spot) else panic("every square has a reading"))
 }

@@ -8,7 +8,7 @@ import ./world { Asset, Spot, World }
 
 spec fn is_earlier(a: Spot, b: Spot) -> Bool { a.y < b.y or (a.y == b.y and a.x < b.x) }
 
-spec fn spot_outranks(a: Reading, b: Reading) -> Bool {
+pub spec fn spot_outranks(a: Reading, b: Reading) -> Bool {
   a.bytes > b.bytes or (a.bytes == b.bytes and is_earlier(a.spot, b.spot))
 }
 
