@@ -35,6 +35,8 @@ pub fn find(readings: [Reading], budget: Budget) -> List<Area> {
 
     spots = reachable(borders, [heaviest]).keys()
     proof empty_path(borders, heaviest)
+
+    // Borders only lead to spots that are over budget.
     prove every i in spots { over.has(i) } by {
       spreads(borders, j => any each in over { each == j }, heaviest, i)
     }

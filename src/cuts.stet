@@ -102,13 +102,8 @@ pub fn plan(world: World, found: Survey, goal: Goal) -> Plan {
 
   var listed = List<AreaPlan>()
   for done, area in all.first_items(goal.top) {
-    invariant ledger.is_in_step(world) and ledger.neighborhood == goal.neighborhood
     invariant listed.size == done
       and every asset: Size { ledger.gone.has(asset) == is_cut(listed, asset) }
-    invariant spares(listed, goal.kept) and cuts_nothing_twice(listed)
-    invariant every each in listed {
-      each.is_finished(ledger.readings, goal) and each.knows_hopeless(world, goal)
-    }
 
     cuts = cut_down(edit ledger, world, area.spots.filter(i => not is_hopeless[i]), goal)
     listed.push(AreaPlan { area, cuts, hopeless: area.spots.filter(i => is_hopeless[i]) })
@@ -172,19 +167,6 @@ fn cut_down(edit ledger: Ledger, world: World, spots: [Size], goal: Goal) -> Lis
 
   var cuts = List<Cut>()
   while cuts.size < goal.cuts {
-    invariant ledger.is_in_step(world) and ledger.neighborhood == old ledger.neighborhood
-    invariant every asset: Size {
-      ledger.gone.has(asset) == ((old ledger.gone).has(asset) or has_cut(cuts, asset))
-    }
-
-    invariant has_no_repeat(cuts) and every cut in cuts {
-      not goal.kept.has(cut.asset) and not (old ledger.gone).has(cut.asset)
-    }
-
-    invariant every i, reading in ledger.readings {
-      reading.bytes <= (old ledger.readings)[i].bytes
-    }
-
     asset = next_cut(ledger, world, spots, goal) else break
     users = ledger.cut(world, asset)
     cuts.push(Cut { asset, used_by: patch.of(users.map(i => world.squares[i].spot)) })

@@ -1,7 +1,5 @@
 // Every spot's total as assets are cut. Only these numbers change, and never the world.
-import ./fresh_count {
-  asset_length, bytes_among, is_in, is_near, is_needed, problem_at, reaches_asset,
-}
+import ./fresh_count { asset_length, bytes_among, is_in, is_needed, problem_at, reaches_asset }
 import ./lines { Stop, is_route }
 import ./neighborhood { Neighborhood }
 import ./survey { Reading, Survey }

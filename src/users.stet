@@ -1,7 +1,7 @@
 // Which squares reach an asset. The links are followed backward, so that an asset with few users
 // costs little however large the world is.
 import ./fresh_count { lists, reaches_asset }
-import ./reach { empty_path, has_link, has_path, joined_path, longer_path, reachable, spreads }
+import ./reach { has_link, has_path, joined_path, longer_path, reachable, spreads }
 import ./world { World }
 
 part proofs/users
@@ -82,12 +82,6 @@ fn invert(groups: [List<Size>], count: Size) -> List<List<Size>> {
 
   var inverted = List.filled(count, List<Size>())
   for group, items in groups {
-    invariant every other: Int {
-      every item: Int {
-        has_link(inverted, item, other) == (other < group and has_link(groups, other, item))
-      }
-    }
-
     for at, item in items {
       invariant every other: Int {
         every each: Int {

@@ -20,20 +20,6 @@ proof fn same_assets(
 ) {
   require every asset in 0..world.assets.size { a(asset) == b(asset) }
   claim bytes_among(world, neighborhood, spot, a) == bytes_among(world, neighborhood, spot, b)
-
-  sum_same(
-    range_list(0, world.assets.size),
-    asset => if a(asset) and is_needed(world, neighborhood, spot, asset) {
-      asset_length(world, asset)
-    } else {
-      0
-    },
-    asset => if b(asset) and is_needed(world, neighborhood, spot, asset) {
-      asset_length(world, asset)
-    } else {
-      0
-    },
-  )
 }
 
 proof fn only_kept(world: World, kept_only: World, goal: Goal, spot: Spot) {

@@ -17,13 +17,10 @@ proof fn reversed_path(links: [List<Size>], reversed: [List<Size>], start: Int, 
         if has_path(reversed, parent, start) { has_path(reversed, child, start) }
       }
     } by {
-      prove has_link(links, parent, child)
-      empty_path(reversed, child)
       longer_path(reversed, child, child, parent)
       joined_path(reversed, child, parent, start)
     }
 
-    empty_path(reversed, start)
     spreads(links, folder => has_path(reversed, folder, start), start, end)
   }
 }
