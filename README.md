@@ -2,18 +2,20 @@
 
 Surveys an open world's folders on Linux, and finds where the assets loaded around the player exceed
 the memory budget. It prints a heat map, the heaviest spots, the worst border crossings, the assets
-most responsible for each, and every broken link.
+most responsible for each, and every broken link. It can also list each area that's over budget, and
+what to cut there.
 
 ## Running it
 
 Build it with `stet build -o tmp/heaviest-spot`, and put that on your PATH.
 
     heaviest-spot WORLD --radius N --budget SIZE [--shape square|circle] [--top N] [--assets N]
+                  [--cuts N [--keep PATH]...]
 
 WORLD has a folder named `X_Y` for each map square, such as `12_-3`. Every file in or below that
 folder is an asset, and so is whatever its links lead to, including whole folders. SIZE is in bytes
-or powers of 1,024, such as `512M`. `--top` sets how many spots and crossings are listed (5), and
-`--assets` how many assets are named under each (3).
+or powers of 1,024, such as `512M`. `--top` sets how many spots, crossings and areas are listed (5),
+and `--assets` how many assets are named under each spot and crossing (3).
 
     mkdir -p world/shared world/{0..7}_{0..3}
     truncate -s 40M world/shared/trees.mesh
@@ -78,6 +80,34 @@ These aren't measured, and so can't fail the survey:
 Survey a world while nothing is changing it. An asset that's added or moved during the survey may be
 missed, with no warning.
 
+## Planning cuts
+
+`--cuts N` adds a section with the areas that are over budget, and up to N assets to cut in each. An
+area is all the over-budget spots that are joined by shared sides. With `--cuts 3 --keep 6_2`, the
+example above gains:
+
+```text
+Areas over budget: 1
+  5_1, 6_1, 5_2, 6_2: heaviest 5_1, 135.0 MiB (141,557,760 bytes)
+    cut 40.0 MiB (41,943,040 bytes): shared/trees.mesh, used by 32 squares in 0_0..7_3
+    after: 0 over budget, 0 unverified, 4 within budget; heaviest 5_1, 95.0 MiB (99,614,720 bytes)
+  World after all cuts: 0 over budget, 4 unverified, 28 within budget
+```
+
+Each cut is for the area's heaviest spot, and is the shortest asset that's enough for that spot, or
+else the longest. It means deleting the asset from the whole world, with all its names and links,
+which `find -L world -samefile world/shared/trees.mesh` lists. The "after" figures assume every cut
+in the report. The program deletes nothing, and the exit code is still for the world as it is.
+
+`--keep PATH`, which may be repeated, protects a file, or all that a folder reaches, under whatever
+name it's loaded. PATH is relative to WORLD unless it's absolute. It's refused, with exit code 2, if
+it leads nowhere or reaches a folder that can't be read. A spot whose kept assets alone are over
+budget is named, and gets no cuts of its own.
+
+On 256 by 256 squares at radius 3, with the whole map as one area, `--cuts 100` adds about 1 s. A
+cut of an asset that most squares use takes about 20 ms, so 100 of those in each of five areas add
+up to 10 s. Each cut also goes through all that its spot loads, and `--keep` totals the map again.
+
 ## What's proved
 
 Looking at the disk:
@@ -110,6 +140,19 @@ From that world to the answer (src/fresh_count.stet and src/reach.stet define th
 - Every problem that was found has a line in the list of what couldn't be measured, and they're
   sorted by path.
 
+From that world to a plan of cuts (src/cuts.stet defines the terms):
+
+- Every spot's "after" total equals a fresh count that leaves out just the listed cuts, and the spot
+  has something that couldn't be measured just if it did before.
+- No asset is cut twice, and none is cut that's one of the files found for `--keep`. Finding those
+  files is only tested.
+- Of the spots that it's given, the step that picks a cut takes the heaviest. Of the assets there
+  that are neither kept nor cut, it picks the shortest that's enough, or else the longest.
+- The areas hold just the spots that are over budget. An area gets at most N cuts, and fewer only if
+  each of its spots then fits or has kept assets that alone are over budget. Just those of the
+  second kind are picked for the "kept assets alone" line.
+- The squares that are picked for "used by" are exactly those that reach the asset.
+
 The totals rely on a library to find the cycles among folders. That isn't proved, so its answer is
 checked on every run, and a wrong one would stop the survey.
 
@@ -125,14 +168,18 @@ These jobs are only tested:
   that it was asked for. That includes telling a link from a file, resolving it, and not calling a
   sound name unmeasurable.
 - Reading the options and the squares' names, and the paths and reasons that are shown.
+- Which spots share an area, the order of the areas, which spot is shown as an area's heaviest, and
+  that spots whose kept assets alone are over budget are passed over.
+- That deleting the cuts from the disk leaves the world that the "after" figures count.
 - Putting the proved pieces on the page: the layout, the printed numbers and counts, each mark's
   place and shade, and that nothing is listed twice.
 - Time. Memory is only measured by hand.
 
 The tests use a simulated disk, with generated tangles of links that are compared with a count by
 hand, with each call failed in turn, and with a link or a folder switched before each call. Equal
-inodes on two disks, a file that grows and a folder that can't be read are only tried there. Scripts
-run the built program on real folders, compare it with a separate count, check that the world is
-unchanged, and time long lists and heavily linked worlds.
+inodes on two disks, a file that grows and a folder that can't be read are only tried there. Plans
+are compared with a slow one on generated worlds. Scripts run the built program on real folders,
+compare it with a separate count, make the listed cuts and survey again, check that the world is
+unchanged, and time long lists, heavily linked worlds and cuts on a large map.
 
 Indexes and overflow are checked at run time.
