@@ -83,8 +83,8 @@ missed, with no warning.
 ## Planning cuts
 
 `--cuts N` adds a section with the areas that are over budget, and up to N assets to cut in each. An
-area is all the over-budget spots that are joined by shared sides. With `--cuts 3 --keep 6_2`, the
-example above gains:
+area is all the over-budget spots that are joined by shared sides. The example above gains this with
+`--cuts 3 --keep 6_2/market.tex`:
 
 ```text
 Areas over budget: 1
