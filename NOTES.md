@@ -2,12 +2,10 @@
 
 ## Open questions about the spec
 
-- **Should `--keep` refuse a folder that has something unreadable below it?** Taken as yes, as for
-  a folder that can't be read itself, since an asset that I asked to keep could be hidden there. A
-  broken link, a loop of links, a pipe, a socket or a device hides nothing, and is passed over.
-- **Can a file that's named as a square be cut?** A square that's a file, or a link to one, can't be
-  measured, but another square may load that file. Taken as no, and it counts as kept. Deleting it
-  with all its names would take the square off the map, and the "after" figures would be wrong.
+- **Should `--ignore` hide a broken link whose name matches?** Taken as no, by rule 4. The ticket
+  leaves out files, and a broken link may have led to a folder. Nor does it hide anything else that
+  can't be measured, such as a pipe, or a square that's a file. So a broken `cliff.psd` still makes
+  its spots unverified.
 
 ## Rules that must always hold
 
@@ -21,14 +19,15 @@
 6. The survey never changes my world, and neither does planning cuts.
 7. If I make all the listed cuts and survey again, I get exactly the "after" figures.
 8. An asset that I asked to keep is never cut, and no asset is cut twice.
+9. A file that the squares reach only by ignored names adds nothing to any figure, and is never cut.
 
 ## Other rules
 
 - The game loads a square around the player, unless `--shape circle` is given.
 - Two names are one asset if they lead to the same device and inode. Copies are separate assets.
 - An asset is shown by its real path, relative to the world if it's inside. With hard links, that's
-  the first name that the survey met.
-- Hidden files count. A folder or a link has no length of its own.
+  the first name that the survey met and didn't ignore, or where it leads if it's a link.
+- Hidden files count, unless they're ignored. A folder or a link has no length of its own.
 - These can't be measured, and are treated as a broken link is: a loop of links, a folder that can't
   be read, a pipe, a socket, a device, a path that's too long for the system, a name that vanishes
   during the survey, a link or a folder that's switched for another while it's being looked at, and
@@ -58,7 +57,8 @@
   assets alone are over budget.
 - Of the assets there that are neither kept nor cut, the cut is the shortest that alone brings the
   spot's total down to the budget, or else the longest. Ties go by the path that's shown.
-- "Used by" gives every square that reaches the asset, however far away.
+- "Used by" gives every square that reaches the asset by a name that isn't ignored, however far
+  away.
 - Every "after" figure assumes all the cuts in the report, including later areas'. Cuts don't mend
   anything that couldn't be measured.
 - Up to four squares are named, row by row. More are given as a count and the corners of the
@@ -68,3 +68,16 @@
 - Keeping something that no square loads is harmless, even a pipe or a device. `--keep` without
   `--cuts` is refused with exit code 2, and so is a PATH that's empty, leads nowhere or can't be
   read, even if no spot is over budget.
+- `--keep` refuses a folder that has something unreadable below it, since a kept asset could be
+  hidden there. A broken link, a loop of links, a pipe, a socket or a device is passed over.
+- A file that's named as a square counts as kept, since deleting it with all its names would take
+  the square off the map.
+
+## Other rules for `--ignore`
+
+- It's a name that's ignored. A file with several names or links counts for just the squares that
+  reach it by one that isn't ignored.
+- `--keep` goes by ignored names too, so keeping `cliff.psd` protects it where it's loaded as
+  `cliff.tex`.
+- A PATTERN may start with a dash. One that's given twice is shown twice in the heading, and control
+  characters are replaced there, as they are in names.
