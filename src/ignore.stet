@@ -1,0 +1,20 @@
+// Decides which files --ignore leaves out.
+import glob
+import ./disk { Entry }
+
+pub type Patterns { wildcards: List<Text> }
+
+// Only `*` is special in a pattern, so the library's other two special characters are escaped.
+pub fn Patterns.new(given: [Text]) -> Patterns {
+  Patterns { wildcards: given.map(pattern => pattern.replace(`\`, `\\`).replace("?", `\?`)) }
+}
+
+// Whether any pattern matches the whole of the path's last name.
+pub fn Patterns.match_name(self, path: Str) -> Bool {
+  @wildcards.any(wildcard => glob.matches_wildcard(wildcard, path.cut_last('/').1 else path))
+}
+
+// A link goes by its own name. Anything that couldn't be measured stays, as it may be a folder.
+pub fn Patterns.leave_out(self, entry: Entry) -> Bool {
+  entry.target is :file(_, _) and @match_name(entry.path)
+}
