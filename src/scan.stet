@@ -7,6 +7,7 @@ import ./findings {
   sees_problem,
 }
 import ./fresh_count { lists }
+import ./ignore { Patterns }
 import ./keep
 import ./reach { has_path, longer_path, spreads }
 import ./world { Asset, Folder, Problem, Spot, Square, World }
@@ -26,17 +27,17 @@ pub data Scan {
   findings: ProofOnly<Findings>,
 }
 
-pub fn scan(top: Path, kept_paths: [Text] = []) -> Scan {
+pub fn scan(top: Path, kept_paths: [Text] = [], ignored: Patterns = Patterns.new([])) -> Scan {
   claim if succeeds {
     result.findings.match_world(result.world) and result.findings.are_complete(result.world)
   }
 
   root = io.real_path(top)
-  scan_names(root, disk.names_in(root), keep.find(root, kept_paths))
+  scan_names(root, disk.names_in(root), keep.find(root, kept_paths), ignored)
 }
 
 // `top_names` are those in the world's folder, whose real path is `root`.
-fn scan_names(root: Str, top_names: [Text], kept_files: Set<Identity>) -> Scan {
+fn scan_names(root: Str, top_names: [Text], kept_files: Set<Identity>, ignored: Patterns) -> Scan {
   claim if succeeds {
     result.findings.match_world(result.world) and result.findings.are_complete(result.world)
   }
@@ -63,7 +64,7 @@ fn scan_names(root: Str, top_names: [Text], kept_files: Set<Identity>) -> Scan {
     }
   }
 
-  var catalog = Catalog { root }, names = Map<Spot, Text>(), homes = List<(Spot, Size)>()
+  var catalog = Catalog { root, ignored }, names = Map<Spot, Text>(), homes = List<(Spot, Size)>()
   var other_folders = List<Text>(), misplaced_files = List<Identity>()
   for done, name in top_names {
     invariant every spot: Spot { catalog.places.has(:square(spot)) == names.has(spot) }
@@ -101,6 +102,7 @@ data Unlisted { index: Size, path: Text, identity: Identity }
 // The distinct files and folders that have been found so far.
 type Catalog {
   root: Text,
+  ignored: Patterns,
   assets: List<Asset> = [],
   folders: List<Folder> = [],
   subfolders: List<List<Size>> = [],  // by folder, including those that it links to
@@ -181,10 +183,16 @@ fn Catalog.add_listing(edit self, folder: Size, entries: [Entry]) {
   claim @is_in_step() and @extends(old self) and @queues_new_folders(old self)
   claim @listed == old @listed + [@places[folder]]
 
-  // Every entry is recorded, in this folder.
-  claim are_sightings_of(@sightings[old @sightings.size..], @places[folder], entries)
+  // Every entry but the ignored files is recorded, in this folder.
+  claim are_sightings_of(
+    @sightings[old @sightings.size..],
+    @places[folder],
+    entries.filter(entry => not @ignored.leave_out(entry)),
+  )
 
-  for entry in entries { @add(folder, entry) }
+  for entry in entries {
+    if not @ignored.leave_out(entry) { @add(folder, entry) }
+  }
 
   @listed = proof_only(@listed + [@places[folder]])
 }

@@ -6,8 +6,8 @@ import ./trees { make_tree }
 with Fs, Disk, FileInfo, FileControl = FakeDisk.new()
 
 // Returns a line for each square, with its assets and then its problems.
-fn describe(top: Path) -> List<Text> {
-  found = scan(top).world
+fn describe(top: Path, ignored: [Text] = []) -> List<Text> {
+  found = scan(top, ignored: Patterns.new(ignored)).world
   found.squares.map(square => {
     assets = assets_in(found, [square]).map(i => "{found.assets[i].path}={found.assets[i].length}")
     problems =
@@ -206,14 +206,14 @@ fn ending(slots: [Filling; 12], slot: Slot, links_followed: Int = 0) -> Ending {
 }
 
 // Returns the total length of the files below a folder, and how many names can't be measured.
-fn count_by_hand(slots: [Filling; 12], start: FolderNumber) -> (Int, Int) {
+fn count_by_hand(slots: [Filling; 12], start: FolderNumber, ignored: [Slot] = []) -> (Int, Int) {
   var folders = Set.of([Int(start)]), files = Set<Int>(), problems = Set<Int>()
   for _ in sample_folders {
     if folders.has(0) { _ = folders.add(3) }  // 0_0 holds sub.
     for slot in 0..12 {
       if not folders.has(slot / 2) { continue }
       match ending(slots, slot) {
-        :at_file(file) => _ = files.add(file)
+        :at_file(file) => if not ignored.has(slot) { _ = files.add(file) }
         :at_folder(folder) => _ = folders.add(folder)
         :unmeasurable => _ = problems.add(slot)
         :absent => {}
@@ -235,6 +235,20 @@ test "each square reaches what a count by hand does, whatever the links" (slots:
   }
 }
 
+test "ignoring names leaves what a count by hand does" (slots: [Filling; 12], ignored: List<Slot>) {
+  make_sample(slots)
+  found = scan("w", ignored: Patterns.new(ignored.map(slot => "n*e{slot}"))).world
+  for i in 0..3 {
+    square = found.squares[i]
+    problem_count = folders_of(found, square).sum(folder => found.folders[folder].problems.size)
+    expect (length_of(found, assets_in(found, [square])), problem_count)
+      == count_by_hand(slots, i, ignored)
+  }
+
+  // The heading counts every asset, so none may be left that no square loads.
+  expect assets_in(found, found.squares).size == found.assets.size
+}
+
 test "a link that's repointed during the survey doesn't give one folder another's files" {
   make_tree(["w/v1/big 50", "w/v2/small 1", "w/0_0 -> v1", "w/9_9/pack -> ../v1"])
 
@@ -242,4 +256,37 @@ test "a link that's repointed during the survey doesn't give one folder another'
   Disk.real_path.answer_next(:ok("/here/w"))
   Disk.real_path.answer_next(:ok("/here/w/v2"))
   expect describe("w") == ["0_0: 0_0?", "9_9: v1/big=50"]
+}
+
+test "a link to a file is ignored by its own name, and not by its target's" {
+  make_tree([
+    "w/art/sky.psd 5",
+    "w/art/oak.mesh 7",
+    "w/0_0/sky.tex -> ../art/sky.psd",
+    "w/0_0/oak.psd -> ../art/oak.mesh",
+    "w/0_1/oak.mesh -> ../0_0/oak.psd",
+    "w/0_2/art -> ../art",
+  ])
+
+  expect describe("w", ["*.psd"])
+    == ["0_0: art/sky.psd=5", "0_1: art/oak.mesh=7", "0_2: art/oak.mesh=7"]
+}
+
+test "a hard link counts and is shown just where its name isn't ignored" {
+  make_tree(["w/0_0/sky.psd 5", "w/0_1/sky.tex = w/0_0/sky.psd", "w/0_2/sky.psd = w/0_0/sky.psd"])
+  expect describe("w", ["*.psd"]) == ["0_0: ", "0_1: 0_1/sky.tex=5", "0_2: "]
+}
+
+test "folders and links to them are looked into, whatever their names" {
+  make_tree(["pack/a 1", "w/0_0/own.psd/b 2", "w/0_0/link.psd -> ../../pack", "w/0_1 -> ../pack"])
+  expect describe("w", ["*.psd", "0_*", "pack"])
+    == ["0_0: /here/pack/a=1 0_0/own.psd/b=2", "0_1: /here/pack/a=1"]
+}
+
+test "nothing that can't be measured is ignored" {
+  make_tree(["w/0_0/bad -> gone", "w/0_0/loop -> loop", "w/0_0/up -> ..", "w/0_1/", "w/0_2 10"])
+  file_details.make_pipe("w/0_1/pipe", 0o600)
+  file_details.make_folder("w/0_1/locked", 0)
+  expect describe("w", ["*"]) == describe("w").map(line => line.replace("0_2=10 ", ""))
+  expect describe("w", ["*"])[1..] == ["0_1: 0_1/pipe? 0_1/locked?", "0_2: 0_2?"]
 }
