@@ -7,6 +7,7 @@ import ./budget { Budget, judge }
 import ./cuts
 import ./findings { leads_to_problem }
 import ./fresh_count { bytes_at }
+import ./ignore { Patterns }
 import ./keep { CantKeep }
 import ./neighborhood { Neighborhood, Radius, Shape }
 import ./report
@@ -24,17 +25,24 @@ data Options {
   shape: Shape = :square,  // the shape of the loaded area
   top: Size = 5,           // how many spots, crossings and areas to list
   assets: Size = 3,        // how many assets to name under each spot and crossing
+  ignore: List<Pattern>,   // leave out files with such a name, as in '*.psd'
   cuts: Size?,             // list the areas over budget, with up to N assets to cut in each
   keep: List<Text>,        // never cut this file, or what this folder reaches (relative to WORLD)
-} where keep.is_empty() or cuts is not none, "--keep needs --cuts"
+}
+  where keep.is_empty() or cuts is not none, "--keep needs --cuts",
+    ignore.all(pattern => not pattern.text().is_empty() and not pattern.text().has('/')),
+    "--ignore takes a pattern for a file's name, which can't be empty or have a /"
 
 Options is cli.Cli {
   world as "WORLD",
   radius as "-r --radius",
   budget as "-b --budget SIZE",
   shape as "--shape",
+  ignore as "--ignore PATTERN",
   keep as "--keep PATH"
 }
+
+type Pattern = cli.AnyText  // It may start with a dash.
 
 data MemorySize { bytes: Budget }
 
@@ -83,10 +91,11 @@ fn main() -> u8 {
 
 fn run(options: Options) -> u8 {
   claim if result <= 1 {
-    any scan.scan(_, _) returned scanned { (result == 0) == deserves_to_pass(scanned, options) }
+    any scan.scan(_, _, _) returned scanned { (result == 0) == deserves_to_pass(scanned, options) }
   }
 
-  scanned = scan.scan(options.world.path(), options.keep) catch e {
+  ignored = options.ignore.map(pattern => pattern.text())
+  scanned = scan.scan(options.world.path(), options.keep, Patterns.new(ignored)) catch e {
     return report_error(2, match e {
       io.Error(error) => error.unquoted()
       CantKeep(kept) => "--keep {kept.path}: {kept.reason}"
@@ -101,6 +110,7 @@ fn run(options: Options) -> u8 {
     budget: options.budget.bytes,
     top: options.top,
     assets: options.assets,
+    ignored,
   }
 
   found = survey.survey(scanned.world, request.neighborhood)

@@ -15,8 +15,9 @@ import ./worst
 pub data Request {
   neighborhood: Neighborhood,
   budget: Budget,
-  top: Size,     // how many spots and how many crossings to list
-  assets: Size,  // how many assets to name under each
+  top: Size,            // how many spots and how many crossings to list
+  assets: Size,         // how many assets to name under each
+  ignored: List<Text>,  // the patterns, as they were given
 }
 
 // Passes each line to `print`.
@@ -62,6 +63,7 @@ fn heading(scan: Scan, request: Request) -> List<Text> {
     "Budget:  {exact_size(request.budget)}",
   ]
 
+  if not request.ignored.is_empty() { lines.push("Ignored: {request.ignored.join(", ")}") }
   if not scan.other_folders.is_empty() {
     lines.push("Folders that aren't squares: {scan.other_folders.join(", ")}")
   }
