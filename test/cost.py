@@ -62,6 +62,7 @@ def link_all(top, spots, targets_of):
 spots = make_map("world", SIDE)
 plain_seconds = max(survey("world")[1] for _ in range(3))
 check_full_list("every spot", "world")
+expect_quick("fifty patterns to ignore", "world", *[f"--ignore=*r*{n}*" for n in range(50)])
 
 make_map("road", SQUARES)
 check_full_list("every spot of one long row", "road")

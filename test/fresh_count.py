@@ -40,33 +40,39 @@ def make_world(top, side, rng):
     return spots
 
 
-def collect(path, assets, seen):
+def is_ignored(path, patterns):
+    name = os.path.basename(path)
+    return any(re.fullmatch(".*".join(map(re.escape, each.split("*"))), name) for each in patterns)
+
+
+def collect(path, assets, seen, ignored=()):
     """Adds the files at or below `path` to `assets`, and returns whether a link is broken."""
     if not os.path.exists(path):
         return True
     stat = os.stat(path)
     identity = (stat.st_dev, stat.st_ino)
     if os.path.isfile(path):
-        assets[identity] = stat.st_size
+        if not is_ignored(path, ignored):
+            assets[identity] = stat.st_size
     elif identity not in seen:
         seen.add(identity)
-        return any([collect(f"{path}/{name}", assets, seen) for name in os.listdir(path)])
+        return any([collect(f"{path}/{name}", assets, seen, ignored) for name in os.listdir(path)])
     return False
 
 
-def count_afresh(top, spots, center, radius, shape):
+def count_afresh(top, spots, center, radius, shape, ignored):
     assets, seen, is_broken = {}, set(), False
     for x, y in spots:
         dx, dy = abs(x - center[0]), abs(y - center[1])
         if max(dx, dy) <= radius and (shape == "square" or dx**2 + dy**2 <= radius**2):
-            is_broken |= collect(f"{top}/{x}_{y}", assets, seen)
+            is_broken |= collect(f"{top}/{x}_{y}", assets, seen, ignored)
     return assets, is_broken
 
 
-def check(seed, side, radius, shape):
+def check(seed, side, radius, shape, ignored=()):
     top = f"world{seed}"
     spots = make_world(top, side, random.Random(seed))
-    fresh = {spot: count_afresh(top, spots, spot, radius, shape) for spot in spots}
+    fresh = {spot: count_afresh(top, spots, spot, radius, shape, ignored) for spot in spots}
     totals = {spot: sum(assets.values()) for spot, (assets, _) in fresh.items()}
     budget = sorted(totals.values())[len(totals) // 2]
 
@@ -82,8 +88,9 @@ def check(seed, side, radius, shape):
                     expected.add((f"{x}_{y} -> {to[0]}_{to[1]}", f"{new:,}", "to"))
 
     options = f"-r {radius} -b {budget} --shape {shape} --top 1000000 --assets 0".split()
+    options += [f"--ignore={pattern}" for pattern in ignored]
     run = subprocess.run([os.environ["PROGRAM"], top, *options], capture_output=True, text=True)
-    listed = re.findall(r"^  (.+): .* \(([\d,]+) bytes\),? (\w+)", run.stdout, re.MULTILINE)
+    listed = re.findall(r"^  (.+): .*?([\d,]+) (?:B|bytes\)),? (\w+)", run.stdout, re.MULTILINE)
     assert run.returncode == 1, run.stderr
     assert sorted(listed) == sorted(expected), (seed, set(listed) ^ expected)
 
@@ -96,7 +103,7 @@ def report_on(top, options):
 
 def spots_in(report):
     """Returns each listed spot's total and verdict."""
-    listed = re.findall(r"^  (-?\d+)_(-?\d+): \d.*?([\d,]+) (?:B|bytes\)), (\w+)", report, re.M)
+    listed = re.findall(r"^  (-?\d+)_(-?\d+): .*?([\d,]+) (?:B|bytes\)), (\w+)", report, re.M)
     return {(int(x), int(y)): (int(n.replace(",", "")), verdict) for x, y, n, verdict in listed}
 
 
@@ -124,11 +131,13 @@ def files_below(path):
     return assets
 
 
-def check_cuts(seed, radius, shape):
+def check_cuts(seed, radius, shape, ignored=()):
     top = f"cut{seed}"
     spots = make_world(top, 12, random.Random(seed))
-    totals = [sum(count_afresh(top, spots, spot, radius, shape)[0].values()) for spot in spots]
+    loads = [count_afresh(top, spots, spot, radius, shape, ignored)[0] for spot in spots]
+    totals = [sum(assets.values()) for assets in loads]
     options = f"-r {radius} -b {sorted(totals)[len(totals) * 2 // 3]} --shape {shape}".split()
+    options += [f"--ignore={pattern}" for pattern in ignored]
     every_spot = [*options, "--top", "1000", "--assets", "0"]
     before, kept = spots_in(report_on(top, every_spot)), files_below(f"{top}/packs/0")
     assert len(before) == len(spots)
@@ -136,6 +145,9 @@ def check_cuts(seed, radius, shape):
     plan = report_on(top, [*options, "--cuts", "3", "--keep", "packs/0"])
     cuts = re.findall(r"^    cut .*?: (.+), used by", plan, re.M)
     assert cuts, seed
+    for path in cuts:
+        [asset] = files_below(f"{top}/{path}")
+        assert any(asset in assets for assets in loads), "a cut isn't loaded by any square"
     delete_everywhere(top, cuts)
     assert files_below(f"{top}/packs/0") == kept, seed
 
@@ -162,3 +174,8 @@ check(10, side=40, radius=2, shape="circle")
 
 for seed in range(12):
     check_cuts(seed, radius=seed // 4, shape=["square", "circle"][seed % 2])
+
+# These match files, hard and symbolic links to files, folders, links to folders and broken links.
+for n, ignored in enumerate([["s*t", "1"], ["hard", "own", "*k*"], ["*e*"], ["*r*", "*o*", "0"]]):
+    check(20 + n, side=9, radius=n, shape="square", ignored=ignored)
+    check_cuts(20 + n, radius=n // 2, shape="circle", ignored=ignored)

@@ -49,12 +49,16 @@ survey 1 w -r 0 -b 8G
 expect_text '1 over budget, 0 unverified, 2 within'
 survey 1 w -r 0 -b 8G --cuts 1 --keep "../$odd/$odd"
 expect_text 'cut 8.0 GiB'
+survey 0 w -r 0 -b 8G --ignore "$(printf '*\377*')"
+survey 1 w -r 0 -b 8G --ignore "$(printf '*\376*')"
 rm "w/0_0/$odd"
 
 # Nothing that can't be measured passes, and a pipe doesn't stall the survey.
 for make in 'ln -s gone' 'ln -s bad' 'ln -s /dev/zero' mkfifo; do
   $make w/0_0/bad
   survey 1 w -r 1 -b 1T
+  expect_text '0 over budget, 2 unverified, 1 within'
+  survey 1 w -r 1 -b 1T --ignore bad
   expect_text '0 over budget, 2 unverified, 1 within'
   rm w/0_0/bad
 done
@@ -69,6 +73,12 @@ done
 (cd big/p300 && truncate -s 1 $(seq 20000))
 survey 0 big -r 0 -b 20000
 expect_text '0_0: 19.5 KiB (20,000 bytes), within budget by 0 B'
+
+# Many stars don't make a long name slow to match.
+mkdir -p stars/0_0
+truncate -s 1 "stars/0_0/$(printf '%0255d' 0)"
+survey 1 stars -r 0 -b 0 --ignore "$(printf '*0%.0s' $(seq 100))*1*"
+survey 0 stars -r 0 -b 0 --ignore "$(printf '*0%.0s' $(seq 255))"
 
 # A path that's too long for the system can't be measured.
 long=$(printf '%0250d' 0)
