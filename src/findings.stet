@@ -2,13 +2,14 @@
 // stored.
 import ./disk { Identity, Target }
 import ./fresh_count { reaches_asset, reaches_problem }
+import ./ignore { Patterns }
 import ./world { Asset, Spot, Square, World }
 
 // Where a name was found. A square's place has one name in it, which is the square's own.
 pub type Place = square(Spot) | folder(Identity)
 
 // What one name turned out to lead to.
-pub data Sighting { place: Place, target: Target }
+pub data Sighting { place: Place, path: Text, target: Target }
 
 pub spec fn sees_file(sightings: [Sighting], place: Place, file: Identity) -> Bool {
   any seen in sightings {
@@ -24,6 +25,13 @@ pub spec fn sees_folder(sightings: [Sighting], place: Place, child: Place) -> Bo
 
 pub spec fn sees_problem(sightings: [Sighting], place: Place) -> Bool {
   any seen in sightings { seen.place == place and seen.target is :unmeasurable(_) }
+}
+
+// No file was seen by an ignored name, so none is an asset or is loaded on account of one.
+pub spec fn sees_no_ignored_file(sightings: [Sighting], ignored: Patterns) -> Bool {
+  every seen in sightings {
+    if seen.target is :file(_, _) { not ignored.match_name(seen.path) }
+  }
 }
 
 // Every file that was seen is exactly one asset, with the greatest length that it was seen at.

@@ -16,5 +16,12 @@ pub fn Patterns.match_name(self, path: Str) -> Bool {
 
 // A link goes by its own name. Anything that couldn't be measured stays, as it may be a folder.
 pub fn Patterns.leave_out(self, entry: Entry) -> Bool {
+  // No pattern hides a broken link, or what's in a folder.
+  claim if entry.target is :folder(_) | :unmeasurable(_) { not result }
+
   entry.target is :file(_, _) and @match_name(entry.path)
+}
+
+pub proof fn nothing_is_left_out_unasked(entry: Entry) {
+  claim not Patterns.new([]).leave_out(entry)
 }

@@ -4,7 +4,7 @@ import io
 import ./disk { Entry, Identity, Target }
 import ./findings {
   Depth, Findings, Place, Sighting, are_the_files, leads_to, leads_within, sees_file, sees_folder,
-  sees_problem,
+  sees_no_ignored_file, sees_problem,
 }
 import ./fresh_count { lists }
 import ./ignore { Patterns }
@@ -32,6 +32,8 @@ pub fn scan(top: Path, kept_paths: [Text] = [], ignored: Patterns = Patterns.new
     result.findings.match_world(result.world) and result.findings.are_complete(result.world)
   }
 
+  claim if succeeds { sees_no_ignored_file(result.findings.sightings, ignored) }
+
   root = io.real_path(top)
   scan_names(root, disk.names_in(root), keep.find(root, kept_paths), ignored)
 }
@@ -41,6 +43,8 @@ fn scan_names(root: Str, top_names: [Text], kept_files: Set<Identity>, ignored: 
   claim if succeeds {
     result.findings.match_world(result.world) and result.findings.are_complete(result.world)
   }
+
+  claim if succeeds { sees_no_ignored_file(result.findings.sightings, ignored) }
 
   // An asset is kept if it's one of the kept files, under whatever name it was found.
   claim if succeeds {
@@ -198,7 +202,7 @@ fn Catalog.add_listing(edit self, folder: Size, entries: [Entry]) {
 }
 
 fn Catalog.add(edit self, parent: Size, entry: Entry) {
-  proved require @is_in_step(), parent < @folders.size
+  proved require @is_in_step(), parent < @folders.size, not @ignored.leave_out(entry)
   claim @is_in_step()
     and @extends(old self)
     and @queues_new_folders(old self)
@@ -218,14 +222,14 @@ fn Catalog.add(edit self, parent: Size, entry: Entry) {
 }
 
 fn Catalog.add_file(edit self, parent: Size, entry: Entry, identity: Identity, length: Int) {
-  proved require @is_in_step(), parent < @folders.size
+  proved require @is_in_step(), parent < @folders.size, not @ignored.match_name(entry.path)
   claim if fails { identical(self, old self) }
   claim if succeeds { @is_in_step() }
 
   asset = @index_of_asset(entry, identity, length)
   @folders[parent].assets.push(asset)
-  @sightings =
-    proof_only(@sightings + [Sighting { place: @places[parent], target: :file(identity, length) }])
+  spec seen = Sighting { place: @places[parent], path: entry.path, target: :file(identity, length) }
+  @sightings = proof_only(@sightings + [seen])
 }
 
 fn Catalog.add_folder(edit self, parent: Size, entry: Entry, identity: Identity) {
@@ -235,8 +239,8 @@ fn Catalog.add_folder(edit self, parent: Size, entry: Entry, identity: Identity)
 
   folder = @index_of_folder(entry, identity)
   @subfolders[parent].push(folder)
-  @sightings =
-    proof_only(@sightings + [Sighting { place: @places[parent], target: :folder(identity) }])
+  spec seen = Sighting { place: @places[parent], path: entry.path, target: :folder(identity) }
+  @sightings = proof_only(@sightings + [seen])
 }
 
 fn Catalog.add_problem(edit self, parent: Size, path: Str, reason: Str) {
@@ -245,8 +249,8 @@ fn Catalog.add_problem(edit self, parent: Size, path: Str, reason: Str) {
 
   problem = Problem { path: @relative(path), reason }
   @folders[parent].problems.push(problem)
-  @sightings =
-    proof_only(@sightings + [Sighting { place: @places[parent], target: :unmeasurable(reason) }])
+  spec seen = Sighting { place: @places[parent], path, target: :unmeasurable(reason) }
+  @sightings = proof_only(@sightings + [seen])
 }
 
 fn Catalog.index_of_asset(edit self, entry: Entry, identity: Identity, length: Int) -> Size {

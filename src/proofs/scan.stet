@@ -12,6 +12,7 @@ spec fn Catalog.is_in_step(self) -> Bool {
     and holds_folders(@subfolders, @places, @sightings)
     and holds_problems(@folders, @places, @sightings)
     and are_folders(@unlisted, @places)
+    and sees_no_ignored_file(@sightings, @ignored)
 }
 
 // Nothing that was found has been forgotten, and the new places are folders.
@@ -51,6 +52,7 @@ spec fn are_folders(queue: [Unlisted], places: [Place]) -> Bool {
 spec fn are_sightings_of(sightings: [Sighting], place: Place, entries: [Entry]) -> Bool {
   sightings.size == entries.size and every i, seen in sightings {
     seen.place == place
+      and seen.path == entries[i].path
       and (seen.target == entries[i].target
         or (entries[i].is_link and seen.target is :unmeasurable(_)))
   }
