@@ -175,11 +175,7 @@ fn Catalog.list_batch(edit self, batch: [Unlisted]) {
   claim every folder in batch { @listed.has(@places[folder.index]) }
 
   listings = cores.map(batch, folder => disk.look_inside_folder(folder.path, folder.identity))
-  for i, folder in batch {
-    invariant @is_in_step() and @extends(old self) and @queues_new_folders(old self)
-
-    @add_listing(folder.index, listings[i])
-  }
+  for i, folder in batch { @add_listing(folder.index, listings[i]) }
 }
 
 fn Catalog.add_listing(edit self, folder: Size, entries: [Entry]) {
