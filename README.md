@@ -10,7 +10,7 @@ what to cut there.
 Build it with `stet build -o tmp/heaviest-spot`, and put that on your PATH.
 
     heaviest-spot WORLD --radius N --budget SIZE [--shape square|circle] [--top N] [--assets N]
-                  [--cuts N [--keep PATH]...]
+                  [--ignore PATTERN]... [--cuts N [--keep PATH]...]
 
 WORLD has a folder named `X_Y` for each map square, such as `12_-3`. Every file in or below that
 folder is an asset, and so is whatever its links lead to, including whole folders. SIZE is in bytes
@@ -80,6 +80,31 @@ These aren't measured, and so can't fail the survey:
 Survey a world while nothing is changing it. An asset that's added or moved during the survey may be
 missed, with no warning.
 
+## Ignoring files
+
+`--ignore PATTERN`, which may be repeated, leaves out files that the game never loads. Put the
+pattern in quotes, or the shell may expand it.
+
+    heaviest-spot world --radius 1 --budget 128M --ignore '*.psd' --ignore '.DS_Store'
+
+A file whose name matches is left out at any depth, from every figure and list and from the cuts.
+The heading says so:
+
+```text
+Budget:  128.0 MiB (134,217,728 bytes)
+Ignored: *.psd, .DS_Store
+```
+
+- PATTERN has to match the whole name, without its folder. `*` stands for any run of characters,
+  including none and including a leading dot. Every other character stands for itself, and case
+  matters. A PATTERN that's empty or has a `/` is refused, with exit code 2.
+- A link to a file goes by its own name. So a link `cliff.tex` that leads to `cliff.psd` still
+  counts, and is shown by its real path, as `cliff.psd`.
+- Folders, and links to them, are looked into whatever their names.
+- A broken link, or anything else that can't be measured, is reported even if its name matches.
+
+With 1.3 million files and links, each pattern adds about 0.1 s.
+
 ## Planning cuts
 
 `--cuts N` adds a section with the areas that are over budget, and up to N assets to cut in each. An
@@ -96,8 +121,9 @@ Areas over budget: 1
 
 Each cut is for the area's heaviest spot, and is the shortest asset that's enough for that spot, or
 else the longest. It means deleting the asset from the whole world, with all its names and links,
-which `find -L world -samefile world/shared/trees.mesh` lists. The "after" figures assume every cut
-in the report. The program deletes nothing, and the exit code is still for the world as it is.
+even ignored ones, which `find -L world -samefile world/shared/trees.mesh` lists. The "after"
+figures assume every cut in the report. The program deletes nothing, and the exit code is still for
+the world as it is.
 
 `--keep PATH`, which may be repeated, protects a file, or all that a folder reaches, under whatever
 name it's loaded. PATH is relative to WORLD unless it's absolute. It's refused, with exit code 2, if
@@ -121,10 +147,14 @@ Looking at the disk:
 From those entries to a world, whatever they are (src/findings.stet defines the terms):
 
 - Every name that reads as a square gets one, and no spot has two. Every folder that's found is
-  listed, and every entry in its listing is recorded.
+  listed, and every entry in its listing is recorded, except for the files that are ignored.
+- No file is recorded by an ignored name, so one that has only such names isn't an asset. No pattern
+  leaves out a folder or anything that couldn't be measured, and with no patterns nothing is left
+  out. Which names a pattern matches is only tested.
 - Each device and inode is exactly one asset, with the greatest length that was recorded for it.
-- A square has just the assets that it leads to through any chain of folders and links, cycles
-  included. It has a problem just if such a chain leads to something that couldn't be measured.
+- A square has just the assets that it leads to through any chain of recorded folders and links,
+  cycles included. It has a problem just if such a chain leads to something that couldn't be
+  measured.
 
 From that world to the answer (src/fresh_count.stet and src/reach.stet define the terms):
 
@@ -167,7 +197,8 @@ These jobs are only tested:
 - Asking the system about the right path, and filing each answer under the name, folder or square
   that it was asked for. That includes telling a link from a file, resolving it, and not calling a
   sound name unmeasurable.
-- Reading the options and the squares' names, and the paths and reasons that are shown.
+- Reading the options and the squares' names, matching names against the patterns that were given,
+  and the paths and reasons that are shown.
 - Which spots share an area, the order of the areas, which spot is shown as an area's heaviest, and
   that spots whose kept assets alone are over budget are passed over.
 - That deleting the cuts from the disk leaves the world that the "after" figures count.
@@ -178,8 +209,9 @@ These jobs are only tested:
 The tests use a simulated disk, with generated tangles of links that are compared with a count by
 hand, with each call failed in turn, and with a link or a folder switched before each call. Equal
 inodes on two disks, a file that grows and a folder that can't be read are only tried there. Plans
-are compared with a slow one on generated worlds. Scripts run the built program on real folders,
-compare it with a separate count, make the listed cuts and survey again, check that the world is
-unchanged, and time long lists, heavily linked worlds and cuts on a large map.
+are compared with a slow one on generated worlds, and short patterns with a slow matcher. Scripts
+run the built program on real folders, with and without `--ignore`, compare it with a separate
+count, make the listed cuts and survey again, check that the world is unchanged, and time long
+lists, heavily linked worlds and cuts on a large map.
 
 Indexes and overflow are checked at run time.
