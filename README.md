@@ -136,52 +136,56 @@ up to 10 s. Each cut also goes through all that its spot loads, and `--keep` tot
 
 ## What's proved
 
-Looking at the disk:
+Reading the disk:
 
-- A name is only measured if the system described it, or its link's target, as a regular file or a
-  folder. It gets the device, the inode and the full length that the system gave.
-- Every name in a folder's listing gets an entry, and a folder that can't be listed is a problem.
+- A name is only measured if the system says that it leads to a regular file or a folder. A file
+  gets the full length that the system gave.
+- Every name in a folder is looked up, and a folder that can't be listed counts as something that
+  couldn't be measured.
 - Once a folder in a square has been read, its path is checked again, and the listing is only used
   if it's still the same folder. A link's real path is checked in the same way.
 
-From those entries to a world, whatever they are (src/findings.stet defines the terms):
+Working out what each square holds (src/findings.stet defines the terms):
 
-- Every name that reads as a square gets one, and no spot has two. Every folder that's found is
-  listed, and every entry in its listing is recorded, except for the files that are ignored.
-- No file is recorded by an ignored name, so one that has only such names isn't an asset. No pattern
-  leaves out a folder or anything that couldn't be measured, and with no patterns nothing is left
-  out. Which names a pattern matches is only tested.
-- Each device and inode is exactly one asset, with the greatest length that was recorded for it.
-- A square has just the assets that it leads to through any chain of recorded folders and links,
-  cycles included. It has a problem just if such a chain leads to something that couldn't be
-  measured.
+- Every name that reads as a square gets one, and no spot has two. Every folder that a square leads
+  to is looked into, and only ignored files are left out.
+- No file counts by an ignored name, so one that has only such names isn't an asset. No pattern
+  hides a folder or anything that couldn't be measured, and with no patterns nothing is left out.
+- Names that lead to the same device and inode are one asset, at the greatest length that was seen.
+- A square has just the assets that it leads to, through any chain of folders and links, cycles
+  included. It's flagged just if it leads to something that couldn't be measured.
 
-From that world to the answer (src/fresh_count.stet and src/reach.stet define the terms):
+The survey (src/fresh_count.stet and src/reach.stet define the terms):
 
 - Every square gets a total, which equals a fresh count that takes each nearby asset once.
 - Every border is measured both ways. A crossing costs exactly the assets that are needed after it
   and weren't before.
-- A spot's verdict, its wording in the list and its mark for the map are "within budget" just when
-  its total fits, and no broken link or other problem was found in its neighborhood.
+- A spot is "within budget", in the list and on the map, just when its total fits and no square that
+  it loads is flagged.
 - A finished survey's exit code is 0 just when every spot fits the budget, with the radius and shape
   that were asked for, and no square leads to anything that couldn't be measured.
-- No spot or crossing is left off a list for a lighter one, and ties go as NOTES.md says. The assets
-  that are picked for blame are exactly those that it loads, longest first and then by path.
-- Every problem that was found has a line in the list of what couldn't be measured, and they're
-  sorted by path.
+- No spot or crossing is left off a list for a lighter one, and ties go as NOTES.md says.
+- The assets named under a spot are picked from exactly those that it loads, and under a crossing
+  from those that are new. They go longest first, and then by path.
+- The list of what couldn't be measured is sorted by path, and has a line for every folder with such
+  a thing in it. That it names each one, where a folder has several, is only tested.
 
-From that world to a plan of cuts (src/cuts.stet defines the terms):
+The plan of cuts (src/cuts.stet defines the terms):
 
-- Every spot's "after" total equals a fresh count that leaves out just the listed cuts, and the spot
-  has something that couldn't be measured just if it did before.
+- Every spot's "after" total equals a fresh count that leaves out just the listed cuts. Cuts don't
+  change which spots have something that couldn't be measured.
 - No asset is cut twice, and none is cut that's one of the files found for `--keep`. Finding those
   files is only tested.
-- Of the spots that it's given, the step that picks a cut takes the heaviest. Of the assets there
-  that are neither kept nor cut, it picks the shortest that's enough, or else the longest.
-- The areas hold just the spots that are over budget. An area gets at most N cuts, and fewer only if
-  each of its spots then fits or has kept assets that alone are over budget. Just those of the
-  second kind are picked for the "kept assets alone" line.
-- The squares that are picked for "used by" are exactly those that reach the asset.
+
+Each of these steps in planning is proved by itself. That they're given your options and the right
+spots, and that the plan lists just what they picked, is only tested.
+
+- The areas hold just the spots that are over budget.
+- A cut is picked for the heaviest spot. Of the assets there that are neither kept nor cut, it's the
+  shortest that's enough, or else the longest.
+- An area gets at most N cuts. It gets fewer only if each of its spots then fits, or has kept assets
+  that alone are over budget. The "kept assets alone" line is for just those last spots.
+- A cut is "used by" exactly the squares that reach the asset.
 
 The totals rely on a library to find the cycles among folders. That isn't proved, so its answer is
 checked on every run, and a wrong one would stop the survey.
@@ -192,13 +196,13 @@ another program. That's checked when it's built, and isn't a sandbox.
 ## Where the proofs stop
 
 They take the system's answers as given, and say nothing about a run that panics or never ends.
-These jobs are only tested:
+These jobs are only tested too:
 
-- Asking the system about the right path, and filing each answer under the name, folder or square
-  that it was asked for. That includes telling a link from a file, resolving it, and not calling a
-  sound name unmeasurable.
-- Reading the options and the squares' names, matching names against the patterns that were given,
-  and the paths and reasons that are shown.
+- Asking the system about the right path, and filing every answer, with none dropped, under the
+  name, folder or square that it was asked for. That includes telling a link from a file, resolving
+  it, and not calling a sound name unmeasurable.
+- Reading the options and the squares' names, which names your `--ignore` patterns match, and the
+  paths and reasons that are shown.
 - Which spots share an area, the order of the areas, which spot is shown as an area's heaviest, and
   that spots whose kept assets alone are over budget are passed over.
 - That deleting the cuts from the disk leaves the world that the "after" figures count.
