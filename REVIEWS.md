@@ -74,3 +74,83 @@ Each of these follows README.md or NOTES.md, and each was seen. The first four e
 - 400,000 files in one folder, 30,000 `--keep` paths, a plan of 40,789 cuts (16 s), a survey that
   was paused for minutes, and an asset that was saved again and again during the survey.
 - Not tried: a real folder that can't be read, since the review ran as root.
+
+## 2027-01-07, at 1b50f26
+
+Two new bugs were found. The code hasn't changed since the review above, so its bug is still open.
+
+### Bug 1: a kept asset is offered as a cut if it's saved during the survey
+
+The asset is saved once, as many editors and rsync do it, by renaming a new copy over the old one.
+Its path and length stay the same. This is for bash, and the survey takes about 0.6 s.
+
+    mkdir world; (cd world; printf '%s\n' {0..255}_{0..255} | xargs mkdir)
+    truncate -s 400 world/99_99/hero
+    truncate -s 500 world/99_99/rock
+    (sleep 0.2; cp world/99_99/hero new; mv new world/99_99/hero) &
+    heaviest-spot world -r 0 -b 600 --cuts 1 --keep 99_99/hero
+
+- **Right:** `cut 500 B: 99_99/rock`, as without the save, or else a refusal. Rule 8 in NOTES.md
+  says that an asset that I asked to keep is never cut. README.md advises against surveying a world
+  that's changing, but the only harm that it names is a missed asset.
+- **Seen:** `cut 400 B: 99_99/hero, used by 99_99`, with no warning, in 20 runs of 20. That's the
+  very path that was given to `--keep`. A save at any time tried from 0.05 s to 0.4 s did it.
+- It also happens when `--keep` names a folder with a link to the asset, where the designer is less
+  likely to notice before deleting it. Writing the file in place does no harm.
+
+### Bug 2: a long, narrow map takes minutes when its squares share a library
+
+Unlike in the earlier review's bug, every square links to the same folder.
+
+```python
+import os
+for a in range(100000):
+    os.makedirs(f"library/{a}")
+    for n in ("mesh", "tex", "mat"):
+        with open(f"library/{a}/{n}", "w") as f: f.truncate(1000)
+for w, width, height in ("block", 245, 245), ("road", 20000, 3):
+    for x in range(width):
+        for y in range(height):
+            os.makedirs(f"{w}/{x}_{y}")
+            os.symlink("../../library", f"{w}/{x}_{y}/library")
+```
+
+    heaviest-spot road --radius 3 --budget 500M
+
+- **Right:** a report in seconds. `block` has as many squares, the same files and the same total at
+  every spot, and takes 3 to 4 s.
+- **Seen:** 87 s and 100 s in two runs, on four cores with the world in memory. The totals are right.
+- It grows with the map's length: 11 s for 2,048 by 32 squares, 37 s for 8,192 by 8, and 295 s for
+  65,536 by 1, against 4 s for 256 by 256. So only a very long map, such as a railway's, is hit hard.
+
+### For the owner to decide
+
+1. **Saving two assets during the survey can pass a world that's over budget all along.** On a 256
+   by 256 map on a real disk, `10_0/castle` and `9_0/market` had 1,000 B each, so `-r 1 -b 1500` had
+   4 spots over budget. Each was saved once, as in bug 1, 0.2 to 0.35 s into the survey. The disk
+   gave the new `market` the old `castle`'s inode. All 6 such runs counted one asset too few and
+   ended with exit code 0, with no warning. README.md's advice covers this, but it speaks of assets
+   that are "added or moved", and a re-export wouldn't seem to be either.
+2. **A cut may not say which file to delete.** Names that aren't UTF-8, as from a Japanese zip file,
+   lose their bytes in the report. `\x8a\xe2.tex` and `\x96\xd8.tex` in one folder are both shown as
+   two replacement marks and `.tex`. Only the length tells them apart, and the path that's shown
+   can't be given to `find -samefile` or `--keep`.
+3. **Cuts cost more at a large radius.** With 1,000 assets that only the west column of a 256 by 256
+   map links to, a survey with `--cuts 100` takes 1 s at radius 3, 12 s at 32 and 21 s at 64 (4 s
+   without the cuts). README.md's figures for cuts are only for radius 3.
+
+### What was tried
+
+These showed nothing wrong:
+
+- Real permissions, in a process without root's power to bypass them: folders that can't be listed
+  or can't be entered, as a square, inside one, behind a link, above the world and under `--keep`.
+- WORLD and `--keep` paths with `.`, `..` after a link, and doubled or trailing slashes. Assets with
+  24 odd names, such as `a\b`, `...`, a lone space and both spellings of `é`.
+- A closed output, a pipe that doesn't block, a reader that waits 100 s, one core, and a limit of 12
+  open files.
+- 1,030 by 1,030 squares (9 s at radius 3, and 52 s for a circle of 32), 983,040 broken links (5 s),
+  and 10,000 squares on a diagonal (under 1 s, though the heat map is 100 MB).
+
+Not done again: checking what README.md calls proved, which the issue said to skip, and comparing
+generated worlds with a model.
