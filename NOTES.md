@@ -2,10 +2,7 @@
 
 ## Open questions about the spec
 
-- **Should `--ignore` hide a broken link whose name matches?** Taken as no, by rule 4. The ticket
-  leaves out files, and a broken link may have led to a folder. Nor does it hide anything else that
-  can't be measured, such as a pipe, or a square that's a file. So a broken `cliff.psd` still makes
-  its spots unverified.
+None.
 
 ## Rules that must always hold
 
@@ -77,6 +74,8 @@
 
 - It's a name that's ignored. A file with several names or links counts for just the squares that
   reach it by one that isn't ignored.
+- `--ignore` never hides anything that can't be measured, such as a broken link, a pipe or a square
+  that's a file. So a broken `cliff.psd` still makes its spots unverified.
 - `--keep` goes by ignored names too, so keeping `cliff.psd` protects it where it's loaded as
   `cliff.tex`.
 - A PATTERN may start with a dash. One that's given twice is shown twice in the heading, and control
