@@ -2,7 +2,7 @@
 import file_details
 import sim
 import server/scenarios { CommandResult, run_command }
-import ./trees { make_tree }
+import ./trees { make_tree, save }
 
 fn with_world(tree: [Str], scene: fn()) {
   scenarios.run(main, autostart: false, () => {
@@ -830,4 +830,54 @@ test "a file that's kept by an ignored name isn't cut under another" with scenar
         World after all cuts: 0 over budget, 0 unverified, 1 within budget
       """
   })
+}
+
+// Runs the command, and makes the change just before one of its file operations. Also returns
+// whether the command got that far.
+fn run_with_change(command: Str, operation: Int, change: concurrent fn()) -> (CommandResult, Bool) {
+  (result, changed) =
+    sim.pause_at_file_operation(operation, 1m, () => run_command(command), _ => change())
+  (result, changed is not none)
+}
+
+fn warns_of_change(result: CommandResult) -> Bool {
+  match result.exit_code {
+    1 => section(result, "Couldn't be measured").any(line => line.ends_with("during the survey"))
+    2 => result.stdout == "" and result.stderr.ends_with("during the survey\n")
+    else => false
+  }
+}
+
+// Saves the files at each moment of the command in turn.
+fn expect_saves_fool_nobody(tree: [Str], command: Str, saved: [Str], expected_line: Str) {
+  operation = each(1..=50)
+  with_world(tree, () => {
+    right = run_command(command)
+    expect right.stdout.contains(expected_line) and not warns_of_change(right)
+
+    (result, was_in_time) = run_with_change(command, operation, () => {
+      for path in saved { save(path) }
+    })
+
+    expect result == right or (was_in_time and warns_of_change(result))
+    if operation == 50 { expect not was_in_time }  // So no moment was left out.
+  })
+}
+
+test "two assets that are saved during the survey don't count as one" with scenarios {
+  expect_saves_fool_nobody(
+    ["w/10_0/castle 1000", "w/9_0/market 1000"],
+    "w -r 1 -b 1500",
+    ["w/10_0/castle", "w/9_0/market"],
+    "Spots: 2 over budget",
+  )
+}
+
+test "a shared asset that's saved during the survey doesn't count as two" with scenarios {
+  expect_saves_fool_nobody(
+    ["w/shared/oak 1000", "w/10_0/oak -> ../shared/oak", "w/9_0/deep/oak -> ../../shared/oak"],
+    "w -r 1 -b 1500",
+    ["w/shared/oak"],
+    "Spots: 0 over budget",
+  )
 }
