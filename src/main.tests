@@ -2,7 +2,7 @@
 import file_details
 import sim
 import server/scenarios { CommandResult, run_command }
-import ./trees { make_tree, save }
+import ./trees { finish_saving, make_tree, save, start_saving }
 
 fn with_world(tree: [Str], scene: fn()) {
   scenarios.run(main, autostart: false, () => {
@@ -880,4 +880,74 @@ test "a shared asset that's saved during the survey doesn't count as two" with s
     ["w/shared/oak"],
     "Spots: 0 over budget",
   )
+}
+
+// A generated world has three assets, anywhere in these folders. The first three are squares.
+const busy_folders: List<Str> = ["w/0_0", "w/1_0", "w/2_0", "w/0_0/deep", "w/pack", "w/shared"]
+
+type BusyFolder = Int where 0 <= it < 6
+type BusyAsset = Int where 0 <= it < 3
+type BusyLink = soft(BusyAsset) | hard(BusyAsset) | folder(BusyFolder)
+
+data BusyWorld {
+  homes: [BusyFolder; 3],
+  links: [BusyLink; 6],  // one in each folder
+  first_saved: BusyAsset,
+}
+
+// How much of each save happens during the survey.
+type Timing = whole | only_the_copy | only_the_rename
+
+fn BusyWorld.path(self, asset: Int) -> Text { "/here/{busy_folders[@homes[asset]]}/asset{asset}" }
+
+fn BusyWorld.make_afresh(self) {
+  io.remove_tree("w", durable: false)
+  for asset in 0..3 { make_tree(["{@path(asset)} {100 << asset}"]) }
+  for i, link in @links {
+    target = match link {
+      :soft(asset) => "-> {@path(asset)}"
+      :hard(asset) => "= {@path(asset)}"
+      :folder(folder) => "-> /here/{busy_folders[folder]}"
+    }
+
+    make_tree(["{busy_folders[i]}/link {target}"])
+  }
+}
+
+// Saves every asset, at each moment of the command in turn. Unless it warns, the report has to be
+// the one on the world before the saves, or the one after.
+fn expect_report_or_warning(world: BusyWorld, command: Str) {
+  (timing, age) = (each(Timing.all), each(0s, 1m))
+  paths = List.filled_by(3, i => world.path((world.first_saved + i) % 3))
+  with_world([], () => {
+    var reports = List<CommandResult>(), operation = 1
+    loop {
+      world.make_afresh()
+      if timing == :only_the_rename {
+        for path in paths { start_saving(path) }
+      }
+
+      scenarios.wait(age)
+      if operation == 1 { reports.push(run_command(command)) }
+      (result, was_in_time) = run_with_change(command, operation, () => {
+        for path in paths {
+          if timing != :only_the_rename { start_saving(path) }
+          if timing != :only_the_copy { finish_saving(path) }
+        }
+      })
+
+      if operation == 1 { reports.push(run_command(command)) }
+      if not was_in_time {
+        expect result == reports[0] and not warns_of_change(result)
+        return
+      }
+
+      expect reports.has(result) or warns_of_change(result)
+      operation += 1
+    }
+  })
+}
+
+test "no save gives a wrong report without a warning" (world: BusyWorld) with scenarios {
+  expect_report_or_warning(world, "w -r 1 -b 500 --assets 9")
 }

@@ -20,15 +20,18 @@ pub fn make_tree(lines: [Str]) {
   }
 }
 
-// Writes a new file of the same length beside the one at `path`, and returns the copy's path.
-pub fn start_saving(path: Str) -> Text {
-  stat = io.stat(system.any_path(path)) else panic("the test made it")
-  io.open_to_write(system.any_path("{path}.new")).resize(stat.size)
-  "{path}.new"
+// Renames a new copy of the same length over the file, as editors do. The disk may give the copy an
+// inode that was just freed.
+pub fn save(path: Str) {
+  start_saving(path)
+  finish_saving(path)
 }
 
-// Renames a new copy over the file, as editors do. The disk may give it an inode that was just
-// freed.
-pub fn save(path: Str) {
-  io.rename(system.any_path(start_saving(path)), system.any_path(path))
+pub fn start_saving(path: Str) {
+  stat = io.stat(system.any_path(path)) else panic("the test made it")
+  io.open_to_write(system.any_path("{path}.new")).resize(stat.size)
+}
+
+pub fn finish_saving(path: Str) {
+  io.rename(system.any_path("{path}.new"), system.any_path(path))
 }
