@@ -17,6 +17,8 @@ None.
 7. If I make all the listed cuts and survey again, I get exactly the "after" figures.
 8. An asset that I asked to keep is never cut, and no asset is cut twice.
 9. A file that the squares reach only by ignored names adds nothing to any figure, and is never cut.
+10. Saving assets once each during a survey never gives me a wrong total without a warning. A world
+    that didn't change never gets that warning.
 
 ## Other rules
 
@@ -42,8 +44,8 @@ None.
   the square that they leave, and from one square in the order left, right, up, down on the map.
 - Coordinates may have leading zeros, and have to fit in a signed 32-bit number. A world is refused
   if one doesn't, if two names are the same square, or if it has no squares.
-- The survey isn't a snapshot, and a world that changes during it isn't refused. If a file is seen
-  at two lengths, the longer one counts.
+- A file that's written in place doesn't count as a change during the survey. If it's seen at two
+  lengths, the longer one counts.
 
 ## Other rules for `--cuts`
 

@@ -77,8 +77,25 @@ These aren't measured, and so can't fail the survey:
   empty folder makes it a square.
 - **A diagonal step,** which can load more than any crossing that's listed.
 
-Survey a world while nothing is changing it. An asset that's added or moved during the survey may be
-missed, with no warning.
+## Changes during a survey
+
+Once it has read the world, the survey checks that each name still leads to the same file.
+
+- If one leads to another file, as it does after an editor saves by renaming a new copy over the old
+  one, there's no report. The survey says `PATH: changed during the survey`, and exits with 2.
+- A file that was added, removed or moved is listed as something that couldn't be measured.
+- Ignored files may change freely.
+
+These can still go unnoticed:
+
+- A file that's written in place. It counts at the greatest length that was seen.
+- A square, a folder or a link to a folder that's added, removed, moved or repointed.
+- A file that's replaced several times, and gets its old inode back.
+- A save on a disk that doesn't keep its folders' change times, or that answers from a stale cache,
+  as a network disk may.
+- Any change after that check. The report is then on the world as it was before.
+
+A copy that an editor leaves in a square for the whole check counts as an asset.
 
 ## Ignoring files
 

@@ -34,6 +34,8 @@ fn to_path(path: Str) -> Path { system.any_path(path) }
 
 pub fn join(folder: Str, name: Str) -> Text { "{folder.trim_suffix("/")}/{name}" }
 
+pub fn name_of(path: Str) -> Str { path.cut_last('/').1 else path }
+
 // Describes what `path` leads to, following links.
 pub fn look_up(path: Str) -> Entry {
   claim result.path == path
@@ -94,6 +96,23 @@ fn look_inside(folder: Str) -> List<Entry> {
   names.map(name => look_up(join(folder, name)))
 }
 
+// A folder gets a new stamp whenever a name in it is added, removed or given to another file. The
+// time is its ctime, since a program such as rsync puts the mtime back.
+pub data Stamp { identity: Identity, changed: system.FileTime }
+
+// Returns none if there's no stamp to rely on, as when the next change could come in the same tick
+// as the last one.
+pub fn stamp_of(folder: Str) -> Stamp? {
+  now = Clock.now()
+  found = try (file_details.metadata(to_path(folder), follow: false) catch _ { none })
+
+  // A disk that only keeps whole seconds may tick every 2 s, and the others about every 10 ms.
+  longest_tick = if found.changed.subsecond_nanos == 0 { 3s } else { 50ms }
+  if found.changed > system.FileTime.of(now - longest_tick) { return none }
+
+  Stamp { identity: Identity { device: found.device, inode: found.inode }, changed: found.changed }
+}
+
 // Returns the path of the entry's target, with no links in it. Fails if the link no longer leads to
 // `identity`.
 pub fn Entry.real_path(self, identity: Identity) -> Text {
@@ -129,7 +148,7 @@ fn is_at(identity: Identity, path: Str) -> Bool {
   }
 }
 
-fn follow(link: Str) -> Target {
+pub fn follow(link: Str) -> Target {
   found = io.stat(to_path(link)) catch e { return broken(link, e.reason) }
   stat = found else return broken(link, :missing)
   target_of(stat)

@@ -11,7 +11,7 @@ pub fn Patterns.new(given: [Text]) -> Patterns {
 
 // Whether any pattern matches the whole of the path's last name.
 pub fn Patterns.match_name(self, path: Str) -> Bool {
-  @wildcards.any(wildcard => glob.matches_wildcard(wildcard, path.cut_last('/').1 else path))
+  @wildcards.any(wildcard => glob.matches_wildcard(wildcard, disk.name_of(path)))
 }
 
 // A link goes by its own name. Anything that couldn't be measured stays, as it may be a folder.

@@ -289,7 +289,7 @@ const worlds_being_published: List<Str> = [
 
 test "switching two folders at any moment can't pass a world that's over budget" with scenarios {
   update = each(Update.all)
-  operation = each(1..=40)
+  operation = each(1..=70)
   with_world(worlds_being_published, () => {
     (result, published) = sim.pause_at_file_operation(
       operation,
@@ -299,7 +299,7 @@ test "switching two folders at any moment can't pass a world that's over budget"
     )
 
     expect result.exit_code == 1
-    if operation == 40 { expect published is none }  // So no moment was left out.
+    if operation == 70 { expect published is none }  // So no moment was left out.
   })
 }
 

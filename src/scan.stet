@@ -9,6 +9,7 @@ import ./findings {
 import ./fresh_count { lists }
 import ./ignore { Patterns }
 import ./keep
+import ./listing { Listing, Replaced }
 import ./reach { has_path, longer_path, spreads }
 import ./world { Asset, Folder, Problem, Spot, Square, World }
 
@@ -94,6 +95,7 @@ fn scan_names(root: Str, top_names: [Text], kept_files: Set<Identity>, ignored: 
 
   if homes.is_empty() { fail ScanError.no_squares }
   catalog.list_all()
+  catalog.look_again()
 
   kept = catalog.assets_among(kept_files.keys() + misplaced_files)
   spec findings = catalog.findings()
@@ -113,6 +115,7 @@ type Catalog {
   asset_indexes: Map<Identity, Size> = Map(),
   folder_indexes: Map<Identity, Size> = Map(),
   unlisted: List<Unlisted> = [],
+  listings: List<(Size, Listing)> = [],  // with each one's folder
 
   // These are only for claims.
   listed: ProofOnly<List<Place>> = proof_only([]),
@@ -174,8 +177,30 @@ fn Catalog.list_batch(edit self, batch: [Unlisted]) {
   claim @is_in_step() and @extends(old self) and @queues_new_folders(old self)
   claim every folder in batch { @listed.has(@places[folder.index]) }
 
-  listings = cores.map(batch, folder => disk.look_inside_folder(folder.path, folder.identity))
-  for i, folder in batch { @add_listing(folder.index, listings[i]) }
+  ignored = @ignored
+  found = cores.map(batch, folder => listing.read(folder.path, folder.identity, ignored))
+  for i, (entries, remembered) in take found {
+    @add_listing(batch[i].index, entries)
+    if take remembered is some(first_look) { @listings.push((batch[i].index, first_look)) }
+  }
+}
+
+// Fails if a file has been replaced since it was found. Any other change to a folder's files is a
+// problem in that folder.
+fn Catalog.look_again(edit self) {
+  proved require @is_in_step()
+  claim if succeeds {
+    @is_in_step() and @extends(old self) and @places == old @places
+  }
+
+  listings = replace(edit @listings, [])
+  ignored = @ignored
+  for batch in listings.chunks(folders_per_batch) {
+    found = cores.map(batch, ((_, first_look)) => first_look.look_again(ignored))
+    for i, doubts in found {
+      for doubt in doubts { @add_problem(batch[i].0, doubt.path, doubt.reason) }
+    }
+  }
 }
 
 fn Catalog.add_listing(edit self, folder: Size, entries: [Entry]) {

@@ -79,7 +79,8 @@ test "files on two disks are distinct" {
 test "files on two disks are distinct even if they have one inode number" {
   make_tree(["w/0_0/a 1", "w/0_0/b 2"])
   a = stat_of("w/0_0/a")
-  next_looks_find([stat_of("w/0_0"), a, io.Stat { ..a, device: a.device + 1, size: 2 }])
+  in_turn = [stat_of("w/0_0"), a, io.Stat { ..a, device: a.device + 1, size: 2 }]
+  next_looks_find(in_turn[..] + in_turn[..])  // All three are looked up twice.
   expect describe("w") == ["0_0: 0_0/a=1 0_0/b=2"]
 }
 

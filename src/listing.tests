@@ -1,0 +1,77 @@
+import file_details
+import io
+import system { FakeDisk }
+import tasks
+import unix
+import ./trees { make_tree, save }
+
+with Fs, Disk, FileInfo, FileControl = FakeDisk.new()
+
+fn ignored() -> Patterns { Patterns.new(["*.psd"]) }
+
+// Makes the folder w, and reads it once it's `age` old.
+fn first_look(age: Duration) -> Listing {
+  make_tree(["oak 3", "w/hut 1", "w/hut.psd 2", "w/oak -> ../oak", "w/bad -> gone", "w/sub/"])
+  _ = tasks.sleep(age)
+  :folder(identity) = disk.look_up("/here/w").target else panic("the test made it")
+  read("/here/w", identity, ignored()).1 else panic("it can be read")
+}
+
+test "a file that's saved is noticed, even behind a link" {
+  listing = first_look(each(0s, 1m))
+  (saved, path) = each(("w/hut", "/here/w/hut"), ("oak", "/here/w/oak"), ("w/oak", "/here/w/oak"))
+  save(saved)
+  expect listing.look_again(ignored()) fails Replaced { path }
+}
+
+test "a file that's moved is in doubt under both names" {
+  listing = first_look(each(0s, 1m))
+  io.rename("w/hut", "w/shed")
+  expect listing.look_again(ignored()) == [
+    Doubt { path: "/here/w/hut", reason: "removed during the survey" },
+    Doubt { path: "/here/w/shed", reason: "added during the survey" },
+  ]
+}
+
+test "ignored files may come and go, and a file may be written in place" {
+  listing = first_look(each(0s, 1m))
+  save("w/hut.psd")
+  make_tree(["w/oak.psd 5", "w/hut 9", "oak 9"])
+  expect listing.look_again(ignored()).is_empty()
+}
+
+test "a save is noticed if the folder's time is put back" {
+  listing = first_look(1m)
+  before = file_details.metadata("w", follow: false) else panic("the test made it")
+  save("w/hut")
+  file_details.set_times("w", before.modified, before.accessed)
+  expect listing.look_again(ignored()) fails Replaced { .. }
+}
+
+test "a folder has no stamp if the disk's clock may not have ticked since its last change" {
+  _ = first_look(10s)
+  now = system.FileTime.of(Clock.now())
+  changed = each(
+    system.FileTime.of(Clock.now() - 10ms),
+    system.FileTime.from_seconds(now.seconds - 1),
+    system.FileTime.from_seconds(now.seconds + 3600),  // The disk's clock is ahead.
+  )
+  folder = file_details.metadata("w", follow: false) else panic("the test made it")
+  FileInfo.stat.answer_next(:ok(unix.Metadata { ..folder, changed }))
+  expect disk.stamp_of("/here/w") is none
+}
+
+test "a folder that hasn't been touched isn't read again" {
+  listing = first_look(1m)
+  (lookups, lists) = (Fs.stat_path.calls.size, Fs.list.calls.size)
+  expect listing.look_again(ignored()).is_empty()
+  expect Fs.stat_path.calls.size == lookups
+  expect Fs.list.calls.size == lists
+}
+
+test "a folder that can no longer be listed is in doubt" {
+  listing = first_look(0s)
+  Fs.list.answer_next(:failed(:denied))
+  expect listing.look_again(ignored())
+    == [Doubt { path: "/here/w", reason: "can't be listed: access is denied" }]
+}
