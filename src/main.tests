@@ -850,7 +850,7 @@ fn warns_of_change(result: CommandResult) -> Bool {
 
 // Saves the files at each moment of the command in turn.
 fn expect_saves_fool_nobody(tree: [Str], command: Str, saved: [Str], expected_line: Str) {
-  operation = each(1..=50)
+  operation = each(1..=80)
   with_world(tree, () => {
     right = run_command(command)
     expect right.stdout.contains(expected_line) and not warns_of_change(right)
@@ -860,7 +860,7 @@ fn expect_saves_fool_nobody(tree: [Str], command: Str, saved: [Str], expected_li
     })
 
     expect result == right or (was_in_time and warns_of_change(result))
-    if operation == 50 { expect not was_in_time }  // So no moment was left out.
+    if operation == 80 { expect not was_in_time }  // So no moment was left out.
   })
 }
 
@@ -950,4 +950,22 @@ fn expect_report_or_warning(world: BusyWorld, command: Str) {
 
 test "no save gives a wrong report without a warning" (world: BusyWorld) with scenarios {
   expect_report_or_warning(world, "w -r 1 -b 500 --assets 9")
+}
+
+test "a kept asset that's saved during the survey isn't cut" with scenarios {
+  expect_saves_fool_nobody(
+    ["w/9_9/art/hero 400", "w/9_9/rock 500", "w/story/hero -> ../9_9/art/hero"],
+    "w -r 0 -b 600 --cuts 1 --keep {each("9_9/art/hero", "9_9/art", "story")}",
+    ["w/9_9/art/hero"],
+    "cut 500 B: 9_9/rock",
+  )
+}
+
+test "a file that's named as a square isn't cut if it's saved during the survey" with scenarios {
+  expect_saves_fool_nobody(
+    ["w/9_9/hero 400", "w/9_9/rock 500", "w/5_5 -> 9_9/hero"],
+    "w -r 0 -b 600 --cuts 1",
+    ["w/9_9/hero"],
+    "cut 500 B: 9_9/rock",
+  )
 }
