@@ -952,6 +952,17 @@ test "no save gives a wrong report without a warning" (world: BusyWorld) with sc
   expect_report_or_warning(world, "w -r 1 -b 500 --assets 9")
 }
 
+// The plans before and after the saves spare what's kept, so a report that's one of them does too.
+test "no save changes which assets are spared" (
+  world: BusyWorld,
+  asset: BusyAsset,
+  folder: BusyFolder,
+) with scenarios {
+  path = "/here/{busy_folders[folder]}"
+  kept = each(world.path(asset), copy path, "{path}/link")
+  expect_report_or_warning(world, "w -r 1 -b 50 --cuts 9 --keep {kept}")
+}
+
 test "a kept asset that's saved during the survey isn't cut" with scenarios {
   expect_saves_fool_nobody(
     ["w/9_9/art/hero 400", "w/9_9/rock 500", "w/story/hero -> ../9_9/art/hero"],
