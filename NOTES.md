@@ -17,8 +17,8 @@ None.
 7. If I make all the listed cuts and survey again, I get exactly the "after" figures.
 8. An asset that I asked to keep is never cut, and no asset is cut twice.
 9. A file that the squares reach only by ignored names adds nothing to any figure, and is never cut.
-10. Saving assets once each during a survey never gives me a wrong total without a warning. A world
-    that didn't change never gets that warning.
+10. Saving assets once each during a survey never gets a kept asset cut, and never gives me a wrong
+    total without a warning. A world that didn't change never gets that warning.
 
 ## Other rules
 

@@ -84,12 +84,14 @@ Once it has read the world, the survey checks that each name still leads to the 
 - If one leads to another file, as it does after an editor saves by renaming a new copy over the old
   one, there's no report. The survey says `PATH: changed during the survey`, and exits with 2.
 - A file that was added, removed or moved is listed as something that couldn't be measured.
-- Ignored files may change freely.
+- If that file is one that `--keep` protects, there's no report either, and the exit code is 2.
+- Ignored files may change freely, unless they're kept.
 
 These can still go unnoticed:
 
 - A file that's written in place. It counts at the greatest length that was seen.
 - A square, a folder or a link to a folder that's added, removed, moved or repointed.
+- A broken link that's mended in a kept folder. What it now leads to isn't protected.
 - A file that's replaced several times, and gets its old inode back.
 - A save on a disk that doesn't keep its folders' change times, or that answers from a stale cache,
   as a network disk may.

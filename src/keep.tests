@@ -1,6 +1,7 @@
 import file_details
 import system { FakeDisk }
-import ./trees { make_tree }
+import ./listing { Doubt }
+import ./trees { make_tree, start_saving }
 
 with Fs, Disk, FileInfo, FileControl = FakeDisk.new()
 
@@ -14,7 +15,7 @@ fn files_at(paths: [Str]) -> Set<Identity> {
 test "a path is relative to the world unless it's absolute, and may be a link" {
   make_tree(["w/0_0/a 1", "w/0_0/b 2", "w/link -> 0_0/a", "hard = w/0_0/a", "w/home -> 0_0"])
   path = each("0_0/a", "./0_0//a", "link", "home/a", "../hard", "/here/hard", "/here/w/link")
-  expect find("/here/w", [path]) == files_at(["w/0_0/a"])
+  expect find("/here/w", [path]).files == files_at(["w/0_0/a"])
 }
 
 test "a folder protects all that it reaches, and several paths add up" {
@@ -28,15 +29,15 @@ test "a folder protects all that it reaches, and several paths add up" {
     "w/0_0/bush 4",
   ])
   story: List<Str> = ["w/story/deep/.hero", "pack/rock", "w/0_0/hut"]
-  expect find("/here/w", [each("story", "story/", "story/deep")]) == files_at(story)
-  expect find("/here/w", ["story", "0_0", "story"]) == files_at(story + ["w/0_0/bush"])
+  expect find("/here/w", [each("story", "story/", "story/deep")]).files == files_at(story)
+  expect find("/here/w", ["story", "0_0", "story"]).files == files_at(story + ["w/0_0/bush"])
 }
 
 test "a broken link, a loop or a pipe in a kept folder is passed over" {
   make_tree(["w/story/a 1", "w/story/bad -> gone", "w/story/loop -> loop", "w/story/in -> a/b"])
   file_details.make_pipe("w/story/pipe", 0o600)
-  expect find("/here/w", ["story"]) == files_at(["w/story/a"])
-  expect find("/here/w", ["story/pipe"]).is_empty()
+  expect find("/here/w", ["story"]).files == files_at(["w/story/a"])
+  expect find("/here/w", ["story/pipe"]).files.is_empty()
 }
 
 test "a path that leads nowhere is refused" {
@@ -72,9 +73,20 @@ test "whatever call fails, a kept file isn't left out silently" {
       continue
     }
 
-    expect found == expected
+    expect found.files == expected
   }
 
   expect refusal_count >= 10     // The failures did reach the lookups.
   expect Fs.failing_calls != []  // The last one came too late, so every call had its turn.
+}
+
+test "a copy that appears in a kept folder is noticed" {
+  make_tree(["w/story/deep/hero 1"])
+  kept = find("/here/w", ["story"])
+  kept.confirm()
+  start_saving("w/story/deep/hero")
+  expect kept.confirm() fails Doubt {
+    path: "/here/w/story/deep/hero.new",
+    reason: "added during the survey",
+  }
 }

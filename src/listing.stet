@@ -51,16 +51,29 @@ pub fn Listing.look_again(self, ignored: Patterns) -> List<Doubt> {
   for i, file in @files {
     if is_untouched and not file.is_link { continue }
 
-    path = disk.join(@path, names[i])
-    target = if file.is_link { disk.follow(path) } else { disk.look_up(path).target }
-    match target {
-      :file(found, _) | :folder(found) => if found != file.identity { fail Replaced { path } }
-      :unmeasurable(reason) => doubts.push(Doubt { path, reason })
-    }
+    if file.look_again(disk.join(@path, names[i])) is some(doubt) { doubts.push(doubt) }
   }
 
   if not is_untouched { doubts.append(@added_files(ignored)) }
   doubts
+}
+
+// Fails unless the entry still leads to the file or folder that it did.
+pub fn confirm(entry: Entry) {
+  :file(identity, _) | :folder(identity) = entry.target else return
+  if File { identity, is_link: entry.is_link }.look_again(entry.path) is some(doubt) { fail doubt }
+}
+
+fn File.look_again(self, path: Str) -> Doubt? {
+  target = if @is_link { disk.follow(path) } else { disk.look_up(path).target }
+  match target {
+    :file(found, _) | :folder(found) => if found == @identity {
+      none
+    } else {
+      fail Replaced { path }
+    }
+    :unmeasurable(reason) => Doubt { path, reason }
+  }
 }
 
 fn Listing.added_files(self, ignored: Patterns) -> List<Doubt> {

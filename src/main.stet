@@ -9,7 +9,7 @@ import ./findings { leads_to_problem }
 import ./fresh_count { bytes_at }
 import ./ignore { Patterns }
 import ./keep { CantKeep }
-import ./listing { Replaced }
+import ./listing { Doubt, Replaced }
 import ./neighborhood { Neighborhood, Radius, Shape }
 import ./report
 import ./scan { Scan, ScanError }
@@ -101,6 +101,7 @@ fn run(options: Options) -> u8 {
       io.Error(error) => error.unquoted()
       CantKeep(kept) => "--keep {kept.path}: {kept.reason}"
       Replaced(file) => "{file.path}: changed during the survey"
+      Doubt(doubt) => "{doubt.path}: {doubt.reason}"
       OffTheMap(square) => "{square.name}: a coordinate has to fit in 32 bits"
       ScanError(:no_squares) => "{options.world.text()}: no folder is named as a square, like 3_-4"
       ScanError(:same_square(first, second)) => "{first} and {second} name the same square"

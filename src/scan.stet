@@ -36,7 +36,11 @@ pub fn scan(top: Path, kept_paths: [Text] = [], ignored: Patterns = Patterns.new
   claim if succeeds { sees_no_ignored_file(result.findings.sightings, ignored) }
 
   root = io.real_path(top)
-  scan_names(root, disk.names_in(root), keep.find(root, kept_paths), ignored)
+  top_names = disk.names_in(root)
+  kept = keep.find(root, kept_paths)
+  scanned = scan_names(root, top_names, kept.files, ignored)
+  kept.confirm()
+  scanned
 }
 
 // `top_names` are those in the world's folder, whose real path is `root`.
@@ -70,7 +74,7 @@ fn scan_names(root: Str, top_names: [Text], kept_files: Set<Identity>, ignored: 
   }
 
   var catalog = Catalog { root, ignored }, names = Map<Spot, Text>(), homes = List<(Spot, Size)>()
-  var other_folders = List<Text>(), misplaced_files = List<Identity>()
+  var other_folders = List<Text>(), misplaced_files = List<(Identity, Entry)>()
   for done, name in top_names {
     invariant every spot: Spot { catalog.places.has(:square(spot)) == names.has(spot) }
     invariant every earlier in top_names[..done] {
@@ -90,14 +94,15 @@ fn scan_names(root: Str, top_names: [Text], kept_files: Set<Identity>, ignored: 
     homes.push((spot, catalog.add_square(spot, entry)))
 
     // Deleting this file with all its names would take the square off the map.
-    if entry.target is :file(identity, _) { misplaced_files.push(identity) }
+    if entry.target is :file(identity, _) { misplaced_files.push((identity, entry)) }
   }
 
   if homes.is_empty() { fail ScanError.no_squares }
   catalog.list_all()
   catalog.look_again()
+  for (_, entry) in misplaced_files { listing.confirm(entry) }
 
-  kept = catalog.assets_among(kept_files.keys() + misplaced_files)
+  kept = catalog.assets_among(kept_files.keys() + misplaced_files.map(file => file.0))
   spec findings = catalog.findings()
   Scan { world: catalog.into_world(homes), other_folders, kept, findings: proof_only(findings) }
 }
