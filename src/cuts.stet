@@ -67,6 +67,14 @@ pub spec fn Plan.foretells(self, world: World, neighborhood: Neighborhood) -> Bo
   }
 }
 
+// With the asset put back, some spot that loads it would be over budget.
+spec fn has_to_go(world: World, goal: Goal, after: [Reading], asset: Int) -> Bool {
+  any reading in after {
+    is_needed(world, goal.neighborhood, reading.spot, asset)
+      and reading.bytes + asset_length(world, asset) > goal.budget
+  }
+}
+
 spec fn kept_bytes(world: World, goal: Goal, spot: Spot) -> Int {
   bytes_among(world, goal.neighborhood, spot, asset => is_in(goal.kept, asset))
 }
@@ -90,6 +98,10 @@ pub fn plan(world: World, found: Survey, goal: Goal) -> Plan {
   proved require found.is_exact(world, goal.neighborhood)
   claim result.foretells(world, goal.neighborhood)
   claim spares(result.listed, goal.kept) and cuts_nothing_twice(result.listed)
+  claim every each in result.listed {
+    every cut in each.cuts { has_to_go(world, goal, result.after, cut.asset) }
+  }
+
   claim result.listed.size == min(goal.top, result.area_count)
   claim every each in result.listed {
     each.is_finished(result.after, goal) and each.knows_hopeless(world, goal)

@@ -44,7 +44,8 @@ fn slow_choice(world: World, goal: Goal, spot: Spot) -> Size {
   enough.sorted_by(i => world.assets[i].length)[0]
 }
 
-fn slow_plan(edit world: World, goal: Goal) -> List<SlowArea> {
+fn slow_picks(take original: World, goal: Goal) -> List<SlowArea> {
+  var world = original
   var listed = List<SlowArea>()
   all = slow_areas(world, goal)
   for spots in all.first_items(goal.top) {
@@ -71,12 +72,37 @@ fn slow_plan(edit world: World, goal: Goal) -> List<SlowArea> {
   listed
 }
 
+fn assets_of(listed: [SlowArea]) -> List<Size> {
+  listed.flat_map(area => area.cuts.map(cut => cut.0))
+}
+
+fn is_needless(world: World, goal: Goal, cuts: [Size], asset: Size) -> Bool {
+  put_back = without(world, cuts.filter(other => other != asset))
+  not world.squares.any(square => {
+    loaded(put_back, goal, square.spot).has(asset)
+      and total(put_back, goal, square.spot) > goal.budget
+  })
+}
+
+fn slow_plan(world: World, goal: Goal) -> List<SlowArea> {
+  var listed = slow_picks(world, goal)
+  picked = assets_of(listed)
+  for asset in picked {
+    if is_needless(world, goal, assets_of(listed), asset) {
+      for edit area in listed { area.cuts.retain(cut => cut.0 != asset) }
+    }
+  }
+
+  listed
+}
+
 fn expect_slow_plan(world: World, goal: Goal) {
   found = plan(world, survey.survey(world, goal.neighborhood), goal)
   expect found.area_count == slow_areas(world, goal).size
 
-  var cut_world = copy world
-  expect slow_plan(edit cut_world, goal) == found.listed.map(each => SlowArea {
+  slow = slow_plan(world, goal)
+  cut_world = without(world, assets_of(slow))
+  expect slow == found.listed.map(each => SlowArea {
     spots: Set.of(each.area.spots.map(i => world.squares[i].spot)),
     heaviest: world.squares[each.area.heaviest].spot,
     cuts: each.cuts.map(cut => (cut.asset, cut.used_by)),
@@ -140,6 +166,28 @@ test "the plan is the slow one on a full map" (
   }
 
   expect_slow_plan(world, goal.goal())
+}
+
+// Most spots here are over budget and share assets with the next, so cuts are often needless.
+test "the plan is the slow one on a crowded street" (
+  lengths: [Few; 8],
+  kept: AssetIndex,
+  top: Few,
+) {
+  world = World {
+    assets: List.filled_by(8, i => Asset { path: "asset{i}", length: 2 + (i + lengths[i]) % 5 }),
+    folders: List.filled_by(8, i => Folder { assets: [i] }),
+    subfolders: List.filled(8, List<Size>()),
+    squares: List.filled_by(8, i => Square { spot: Spot { x: i, y: 0 }, folder: i }),
+  }
+
+  expect_slow_plan(world, Goal {
+    neighborhood: Neighborhood { radius: 1, shape: :square },
+    budget: each(6, 9, 12),
+    top: top + 1,
+    cuts: each(2, 8),
+    kept: Set.of([Size(kept)]),
+  })
 }
 
 test "a total that's too large for an Int is cut down" {
