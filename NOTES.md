@@ -19,6 +19,8 @@ None.
 9. A file that the squares reach only by ignored names adds nothing to any figure, and is never cut.
 10. Saving assets once each during a survey never gets a kept asset cut, and never gives me a wrong
     total without a warning. A world that didn't change never gets that warning.
+11. Each listed cut is needed: without it, some spot that loads its asset would be over budget.
+12. Dropping a needless cut never puts a spot over budget.
 
 ## Other rules
 
@@ -56,6 +58,10 @@ None.
   assets alone are over budget.
 - Of the assets there that are neither kept nor cut, the cut is the shortest that alone brings the
   spot's total down to the budget, or else the longest. Ties go by the path that's shown.
+- Once all the cuts are picked, each is judged once, in the report's order. It's dropped if, with its
+  asset put back and all the cuts that haven't been dropped made, no spot that loads it is over
+  budget. That goes for every spot on the map, listed or not, and even one whose kept assets alone
+  are over budget. A spot that's only unverified isn't over budget.
 - "Used by" gives every square that reaches the asset by a name that isn't ignored, however far
   away.
 - Every "after" figure assumes all the cuts in the report, including later areas'. Cuts don't mend

@@ -139,10 +139,13 @@ Areas over budget: 1
 ```
 
 Each cut is for the area's heaviest spot, and is the shortest asset that's enough for that spot, or
-else the longest. It means deleting the asset from the whole world, with all its names and links,
-even ignored ones, which `find -L world -samefile world/shared/trees.mesh` lists. The "after"
-figures assume every cut in the report. The program deletes nothing, and the exit code is still for
-the world as it is.
+else the longest. A cut that the others make needless is then dropped. It isn't replaced, so an area
+may list fewer than N cuts and still be over budget.
+
+A cut means deleting the asset from the whole world, with all its names and links, even ignored
+ones, which `find -L world -samefile world/shared/trees.mesh` lists. The "after" figures assume just
+the cuts in the report. The program deletes nothing, and the exit code is still for the world as it
+is.
 
 `--keep PATH`, which may be repeated, protects a file, or all that a folder reaches, under whatever
 name it's loaded. PATH is relative to WORLD unless it's absolute. It's refused, with exit code 2, if
@@ -195,6 +198,7 @@ The plan of cuts (src/cuts.stet defines the terms):
   change which spots have something that couldn't be measured.
 - No asset is cut twice, and none is cut that's one of the files found for `--keep`. Finding those
   files is only tested.
+- Each listed cut is needed: with its asset put back, some spot that loads it would be over budget.
 
 Each of these steps in planning is proved by itself. That they're given your options and the right
 spots, and that the plan lists just what they picked, is only tested.
@@ -202,8 +206,9 @@ spots, and that the plan lists just what they picked, is only tested.
 - The areas hold just the spots that are over budget.
 - A cut is picked for the heaviest spot. Of the assets there that are neither kept nor cut, it's the
   shortest that's enough, or else the longest.
-- An area gets at most N cuts. It gets fewer only if each of its spots then fits, or has kept assets
-  that alone are over budget. The "kept assets alone" line is for just those last spots.
+- At most N cuts are picked for an area, and fewer only if each of its spots then fits, or has kept
+  assets that alone are over budget. The "kept assets alone" line is for just those last spots.
+- Dropping cuts never puts a spot over budget, or further over, and adds no cut to any area.
 - A cut is "used by" exactly the squares that reach the asset.
 
 The totals rely on a library to find the cycles among folders. That isn't proved, so its answer is
@@ -224,6 +229,7 @@ These jobs are only tested too:
   paths and reasons that are shown.
 - Which spots share an area, the order of the areas, which spot is shown as an area's heaviest, and
   that spots whose kept assets alone are over budget are passed over.
+- That the cuts are judged in the report's order, and that those that stay keep their places.
 - That deleting the cuts from the disk leaves the world that the "after" figures count.
 - Putting the proved pieces on the page: the layout, the printed numbers and counts, each mark's
   place and shade, and that nothing is listed twice.

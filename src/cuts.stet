@@ -2,7 +2,7 @@
 import ./areas { Area, rank }
 import ./budget { Budget }
 import ./fresh_count { asset_length, bytes_among, bytes_at, is_in, is_needed, problem_at }
-import ./ledger { Ledger }
+import ./ledger { Ledger, has_to_go, only_fills_room }
 import ./neighborhood { Neighborhood }
 import ./patch { Patch }
 import ./survey { Reading, Survey }
@@ -19,7 +19,8 @@ pub data Goal {
   kept: Set<Size> = Set(),
 }
 
-pub data Cut { asset: Size, used_by: Patch }
+// `spot` is the one that it was picked for.
+pub data Cut { asset: Size, spot: Size, used_by: Patch }
 
 pub data AreaPlan {
   area: Area,
@@ -57,6 +58,18 @@ pub spec fn spares(listed: [AreaPlan], kept: Set<Size>) -> Bool {
   }
 }
 
+pub spec fn needs_every_cut(
+  listed: [AreaPlan],
+  world: World,
+  neighborhood: Neighborhood,
+  budget: Int,
+  after: [Reading],
+) -> Bool {
+  every each in listed {
+    every cut in each.cuts { has_to_go(world, neighborhood, budget, after, cut.asset) }
+  }
+}
+
 // Each "after" reading is a fresh count at its square, without the assets that are cut.
 pub spec fn Plan.foretells(self, world: World, neighborhood: Neighborhood) -> Bool {
   @after.size == world.squares.size and every i, reading in @after {
@@ -64,14 +77,6 @@ pub spec fn Plan.foretells(self, world: World, neighborhood: Neighborhood) -> Bo
       and reading.bytes
         == bytes_among(world, neighborhood, reading.spot, asset => not is_cut(@listed, asset))
       and reading.is_incomplete == problem_at(world, neighborhood, reading.spot)
-  }
-}
-
-// With the asset put back, some spot that loads it would be over budget.
-spec fn has_to_go(world: World, goal: Goal, after: [Reading], asset: Int) -> Bool {
-  any reading in after {
-    is_needed(world, goal.neighborhood, reading.spot, asset)
-      and reading.bytes + asset_length(world, asset) > goal.budget
   }
 }
 
@@ -98,28 +103,17 @@ pub fn plan(world: World, found: Survey, goal: Goal) -> Plan {
   proved require found.is_exact(world, goal.neighborhood)
   claim result.foretells(world, goal.neighborhood)
   claim spares(result.listed, goal.kept) and cuts_nothing_twice(result.listed)
-  claim every each in result.listed {
-    every cut in each.cuts { has_to_go(world, goal, result.after, cut.asset) }
-  }
-
+  claim needs_every_cut(result.listed, world, goal.neighborhood, goal.budget, result.after)
   claim result.listed.size == min(goal.top, result.area_count)
   claim every each in result.listed {
-    each.is_finished(result.after, goal) and each.knows_hopeless(world, goal)
+    each.cuts.size <= goal.cuts and each.knows_hopeless(world, goal)
   }
 
   var ledger = Ledger.new(world, goal.neighborhood, found)
   before = copy ledger.readings
   all = areas.find(before, goal.budget)
-  is_hopeless = find_hopeless(world, goal)
-
-  var listed = List<AreaPlan>()
-  for done, area in all.first_items(goal.top) {
-    invariant listed.size == done
-      and every asset: Size { ledger.gone.has(asset) == is_cut(listed, asset) }
-
-    cuts = cut_down(edit ledger, world, area.spots.filter(i => not is_hopeless[i]), goal)
-    listed.push(AreaPlan { area, cuts, hopeless: area.spots.filter(i => is_hopeless[i]) })
-  }
+  picked = pick_cuts(edit ledger, world, all.first_items(goal.top), goal)
+  listed = drop_needless(edit ledger, world, picked, goal)
 
   prove every square in world.squares {
     bytes_among(world, goal.neighborhood, square.spot, asset => not is_in(ledger.gone, asset))
@@ -135,6 +129,87 @@ pub fn plan(world: World, found: Survey, goal: Goal) -> Plan {
   }
 
   Plan { area_count: all.size, listed, before, after: ledger.readings }
+}
+
+fn pick_cuts(edit ledger: Ledger, world: World, areas: [Area], goal: Goal) -> List<AreaPlan> {
+  proved require ledger.is_in_step(world),
+    ledger.neighborhood == goal.neighborhood,
+    ledger.gone.is_empty()
+  claim has_made(ledger, world, result, goal) and result.size == areas.size
+  claim spares(result, goal.kept) and cuts_nothing_twice(result)
+  claim every each in result {
+    each.is_finished(ledger.readings, goal) and each.knows_hopeless(world, goal)
+  }
+
+  is_hopeless = find_hopeless(world, goal)
+  var picked = List<AreaPlan>()
+  for done, area in areas {
+    invariant picked.size == done and has_made(ledger, world, picked, goal)
+
+    cuts = cut_down(edit ledger, world, area.spots.filter(i => not is_hopeless[i]), goal)
+    picked.push(AreaPlan { area, cuts, hopeless: area.spots.filter(i => is_hopeless[i]) })
+  }
+
+  picked
+}
+
+// Goes through the cuts once, in order. Totals only rise, so a cut that's needed stays needed.
+fn drop_needless(
+  edit ledger: Ledger,
+  world: World,
+  picked: [AreaPlan],
+  goal: Goal,
+) -> List<AreaPlan> {
+  proved require has_made(ledger, world, picked, goal), cuts_nothing_twice(picked)
+  claim has_made(ledger, world, result, goal) and cuts_nothing_twice(result)
+  claim needs_every_cut(result, world, goal.neighborhood, goal.budget, ledger.readings)
+
+  // Dropping a cut never puts a spot over budget, or further over.
+  claim only_fills_room(old ledger.readings, ledger.readings, goal.budget)
+
+  // No cut is added or moved to another area.
+  claim result.size == picked.size and are_trimmed(result, picked)
+
+  var listed = List<AreaPlan>()
+  for done, each in picked {
+    invariant ledger.is_in_step(world) and ledger.neighborhood == goal.neighborhood
+    invariant listed.size == done and are_trimmed(listed, picked)
+    invariant every asset: Size {
+      ledger.gone.has(asset)
+        == (is_cut(listed, asset) or any i in done..picked.size { has_cut(picked[i].cuts, asset) })
+    }
+
+    invariant needs_every_cut(listed, world, goal.neighborhood, goal.budget, ledger.readings)
+    invariant only_fills_room(old ledger.readings, ledger.readings, goal.budget)
+
+    listed.push(AreaPlan { ..each, cuts: needed_cuts(edit ledger, world, each.cuts, goal.budget) })
+  }
+
+  listed
+}
+
+// Undoes each of one area's cuts that's needless, and returns the others.
+fn needed_cuts(edit ledger: Ledger, world: World, cuts: [Cut], budget: Budget) -> List<Cut> {
+  proved require ledger.is_in_step(world), has_no_repeat(cuts)
+  proved require every cut in cuts {
+    ledger.gone.has(cut.asset) and cut.helps_its_spot(world, ledger.neighborhood)
+  }
+
+  claim has_kept_only(result, cuts, old ledger, ledger, world, budget)
+
+  var needed = List<Cut>()
+  for done, cut in cuts {
+    invariant has_kept_only(needed, cuts[..done], old ledger, ledger, world, budget)
+
+    // Most cuts are still needed where they were picked, which saves a search of the map.
+    if ledger.readings[cut.spot].bytes + world.assets[cut.asset].length <= budget {
+      ledger.put_back_if_it_fits(world, cut.asset, budget)
+    }
+
+    if ledger.gone.has(cut.asset) { needed.push(cut) }
+  }
+
+  needed
 }
 
 // Returns, by square, whether the kept assets alone are over budget there.
@@ -170,7 +245,9 @@ fn cut_down(edit ledger: Ledger, world: World, spots: [Size], goal: Goal) -> Lis
   }
 
   claim has_no_repeat(result) and every cut in result {
-    not goal.kept.has(cut.asset) and not (old ledger.gone).has(cut.asset)
+    not goal.kept.has(cut.asset)
+      and not (old ledger.gone).has(cut.asset)
+      and cut.helps_its_spot(world, ledger.neighborhood)
   }
 
   claim every i, reading in ledger.readings { reading.bytes <= (old ledger.readings)[i].bytes }
@@ -179,9 +256,9 @@ fn cut_down(edit ledger: Ledger, world: World, spots: [Size], goal: Goal) -> Lis
 
   var cuts = List<Cut>()
   while cuts.size < goal.cuts {
-    asset = next_cut(ledger, world, spots, goal) else break
+    (spot, asset) = next_cut(ledger, world, spots, goal) else break
     users = ledger.cut(world, asset)
-    cuts.push(Cut { asset, used_by: patch.of(users.map(i => world.squares[i].spot)) })
+    cuts.push(Cut { asset, spot, used_by: patch.of(users.map(i => world.squares[i].spot)) })
   }
 
   cuts
@@ -220,17 +297,17 @@ spec fn is_best_cut(
     }
 }
 
-// Returns the asset to cut for the heaviest of `spots`, or none if they all fit.
-fn next_cut(ledger: Ledger, world: World, spots: [Size], goal: Goal) -> Size? {
+// Returns the heaviest of `spots` and the asset to cut for it, or none if they all fit.
+fn next_cut(ledger: Ledger, world: World, spots: [Size], goal: Goal) -> (Size, Size)? {
   proved require ledger.is_in_step(world)
   claim every i in spots { i < ledger.readings.size }
   claim (result is none) == all_fit(ledger.readings, spots, goal.budget)
-  claim if result is some(asset) {
-    any i in spots {
-      every other in spots {
-        not spot_outranks(ledger.readings[other], ledger.readings[i])
-      } and is_best_cut(ledger, world, goal, ledger.readings[i], asset)
-    }
+  claim if result is some((spot, asset)) {
+    spots.has(spot)
+      and every other in spots {
+        not spot_outranks(ledger.readings[other], ledger.readings[spot])
+      }
+      and is_best_cut(ledger, world, goal, ledger.readings[spot], asset)
   }
 
   heaviest = try spots.min_by(i => rank(ledger.readings[i]))
@@ -238,7 +315,8 @@ fn next_cut(ledger: Ledger, world: World, spots: [Size], goal: Goal) -> Size? {
   if excess <= 0 { return none }
 
   candidates = ledger.assets_at(world, heaviest).filter(asset => not goal.kept.has(asset))
-  choose(world, candidates, excess) else panic("more than the kept assets is loaded")
+  asset = choose(world, candidates, excess) else panic("more than the kept assets is loaded")
+  (heaviest, asset)
 }
 
 // Returns the shortest that alone saves `excess` bytes, or else the longest. Ties go by path.

@@ -32,6 +32,28 @@ pub spec fn Ledger.is_in_step(self, world: World) -> Bool {
   @is_exact(world) and is_route(@rows, world, :rows) and @users.is_for(world)
 }
 
+// With a cut asset put back, some spot that loads it would be over budget.
+pub spec fn has_to_go(
+  world: World,
+  neighborhood: Neighborhood,
+  budget: Int,
+  readings: [Reading],
+  asset: Int,
+) -> Bool {
+  any reading in readings {
+    is_needed(world, neighborhood, reading.spot, asset)
+      and reading.bytes + asset_length(world, asset) > budget
+  }
+}
+
+// No total has fallen, and any that has risen is within the budget.
+pub spec fn only_fills_room(before: [Reading], after: [Reading], budget: Int) -> Bool {
+  after.size == before.size and every i, reading in after {
+    reading.spot == before[i].spot
+      and (reading.bytes == before[i].bytes or before[i].bytes < reading.bytes <= budget)
+  }
+}
+
 pub fn Ledger.new(world: World, neighborhood: Neighborhood, survey: Survey) -> Ledger {
   proved require survey.is_exact(world, neighborhood)
   claim result.is_in_step(world) and result.gone.is_empty() and result.neighborhood == neighborhood
@@ -72,37 +94,88 @@ pub fn Ledger.cut(edit self, world: World, asset: Size) -> Set<Size> {
   claim every i, square in world.squares { result.has(i) == reaches_asset(world, square, asset) }
 
   squares = @users.of(proof_only(world), asset)
-  spots = lines.squares_near_any(@rows, @neighborhood, squares, world)
-  prove every i, square in world.squares {
-    spots.has(i) == is_needed(world, @neighborhood, square.spot, asset)
+  @set_gone(world, asset, @spots_loading(world, proof_only(asset), squares), true)
+  squares
+}
+
+// Undoes a cut, unless a spot that loads the asset would then be over budget.
+pub fn Ledger.put_back_if_it_fits(edit self, world: World, asset: Size, budget: Int) {
+  proved require @is_in_step(world), @gone.has(asset)
+  claim @is_in_step(world) and @neighborhood == old @neighborhood
+  claim every other: Size { other == asset or @gone.has(other) == (old @gone).has(other) }
+  claim @gone.has(asset) == has_to_go(world, @neighborhood, budget, old @readings, asset)
+  claim only_fills_room(old @readings, @readings, budget)
+
+  spots = @spots_loading(world, proof_only(asset), @users.of(proof_only(world), asset))
+  if spots.any(spot => @readings[spot].bytes + world.assets[asset].length > budget) { return }
+  @set_gone(world, asset, spots, false)
+}
+
+spec fn are_spots_loading(
+  spots: Set<Size>,
+  world: World,
+  neighborhood: Neighborhood,
+  asset: Int,
+) -> Bool {
+  every i in spots { i < world.squares.size } and every i, square in world.squares {
+    spots.has(i) == is_needed(world, neighborhood, square.spot, asset)
+  }
+}
+
+// `squares` are those that use the asset.
+fn Ledger.spots_loading(
+  self,
+  world: World,
+  asset: ProofOnly<Size>,
+  squares: Set<Size>,
+) -> Set<Size> {
+  proved require @is_in_step(world), every i in squares { i < world.squares.size }
+  proved require every i, square in world.squares {
+    squares.has(i) == reaches_asset(world, square, asset)
   }
 
+  claim are_spots_loading(result, world, @neighborhood, asset)
+
+  lines.squares_near_any(@rows, @neighborhood, squares, world)
+}
+
+fn Ledger.set_gone(edit self, world: World, asset: Size, spots: Set<Size>, is_gone: Bool) {
+  proved require @is_in_step(world), asset < world.assets.size, @gone.has(asset) != is_gone
+  proved require are_spots_loading(spots, world, @neighborhood, asset)
+  claim @is_in_step(world) and @neighborhood == old @neighborhood
+  claim every other: Size {
+    @gone.has(other) == if other == asset { is_gone } else { (old @gone).has(other) }
+  }
+
+  claim every i, reading in @readings {
+    length = if spots.has(i) { asset_length(world, asset) } else { 0 }
+    reading.bytes == (old @readings)[i].bytes + if is_gone { -length } else { length }
+  }
+
+  change = if is_gone { -world.assets[asset].length } else { world.assets[asset].length }
   for spot in spots {
     invariant @readings.size == old @readings.size and every i, reading in @readings {
       before = (old @readings)[i]
       reading.spot == before.spot
         and reading.is_incomplete == before.is_incomplete
         and reading.bytes
-          == before.bytes
-            - if spots.has(i) and not _rest.has(i) { asset_length(world, asset) } else { 0 }
+          == before.bytes + if spots.has(i) and not _rest.has(i) { change } else { 0 }
     }
 
-    @readings[spot].bytes -= world.assets[asset].length
+    @readings[spot].bytes += change
   }
 
   spec was_gone = @gone
-  _ = @gone.add(asset)
+  if is_gone { _ = @gone.add(asset) } else { _ = @gone.swap_remove(asset) }
   prove every square in world.squares {
     bytes_among(world, @neighborhood, square.spot, other => not is_in(@gone, other))
       == bytes_among(world, @neighborhood, square.spot, other => not is_in(was_gone, other))
-        - if is_needed(world, @neighborhood, square.spot, asset) {
-          asset_length(world, asset)
-        } else {
-          0
-        }
+        + if is_needed(world, @neighborhood, square.spot, asset) { change } else { 0 }
   } by {
-    one_less(world, @neighborhood, square.spot, was_gone, @gone, asset)
+    if is_gone {
+      one_less(world, @neighborhood, square.spot, was_gone, @gone, asset)
+    } else {
+      one_less(world, @neighborhood, square.spot, @gone, was_gone, asset)
+    }
   }
-
-  squares
 }

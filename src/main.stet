@@ -136,6 +136,9 @@ fn plan_cuts(scanned: Scan, found: Survey, request: report.Request, count: Size?
     plan.foretells(scanned.world, request.neighborhood)
       and cuts.spares(plan.listed, scanned.kept)
       and cuts.cuts_nothing_twice(plan.listed)
+      and cuts.needs_every_cut(
+        plan.listed, scanned.world, request.neighborhood, request.budget, plan.after,
+      )
   }
 
   cuts.plan(scanned.world, found, cuts.Goal {

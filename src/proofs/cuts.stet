@@ -7,6 +7,56 @@ spec fn has_no_repeat(cuts: [Cut]) -> Bool {
   }
 }
 
+spec fn Cut.helps_its_spot(self, world: World, neighborhood: Neighborhood) -> Bool {
+  @spot < world.squares.size and is_needed(world, neighborhood, world.squares[@spot].spot, @asset)
+}
+
+// The ledger is without just the listed cuts.
+spec fn has_made(ledger: Ledger, world: World, listed: [AreaPlan], goal: Goal) -> Bool {
+  ledger.is_in_step(world)
+    and ledger.neighborhood == goal.neighborhood
+    and every asset: Size { ledger.gone.has(asset) == is_cut(listed, asset) }
+    and every each in listed {
+      every cut in each.cuts { cut.helps_its_spot(world, goal.neighborhood) }
+    }
+}
+
+spec fn is_part_of(some_cuts: [Cut], cuts: [Cut]) -> Bool {
+  some_cuts.size <= cuts.size and has_no_repeat(some_cuts) and every cut in some_cuts {
+    any other in cuts { other.asset == cut.asset and other.spot == cut.spot }
+  }
+}
+
+spec fn are_trimmed(listed: [AreaPlan], picked: [AreaPlan]) -> Bool {
+  listed.size <= picked.size and every i, each in listed {
+    each.area == picked[i].area
+      and each.hopeless == picked[i].hopeless
+      and is_part_of(each.cuts, picked[i].cuts)
+  }
+}
+
+// All of `cuts` but those that are `needed` have been undone.
+spec fn has_kept_only(
+  needed: [Cut],
+  cuts: [Cut],
+  before: Ledger,
+  after: Ledger,
+  world: World,
+  budget: Int,
+) -> Bool {
+  after.is_in_step(world)
+    and after.neighborhood == before.neighborhood
+    and is_part_of(needed, cuts)
+    and only_fills_room(before.readings, after.readings, budget)
+    and every cut in needed {
+      has_to_go(world, after.neighborhood, budget, after.readings, cut.asset)
+    }
+    and every asset: Size {
+      after.gone.has(asset)
+        == (has_cut(needed, asset) or (before.gone.has(asset) and not has_cut(cuts, asset)))
+    }
+}
+
 spec fn all_fit(readings: [Reading], spots: [Size], budget: Int) -> Bool {
   every i in spots { i < readings.size and readings[i].bytes <= budget }
 }
