@@ -1,0 +1,54 @@
+#!/usr/bin/env python3
+"""Checks that the time that the built program, $PROGRAM, takes doesn't depend on a map's layout.
+
+Each survey is compared with a twin that has as many squares and links, and the same files.
+"""
+import os
+import random
+import resource
+import subprocess
+
+SIDE = 200
+BLOCK = [(x, y) for x in range(SIDE) for y in range(SIDE)]
+ALLOWED_RATIO = 3
+
+
+def make_file(path):
+    os.makedirs(os.path.dirname(path), exist_ok=True)
+    with open(path, "wb") as file:
+        file.truncate(1000)
+
+
+def make_map(top, spots, targets_of):
+    for x, y in spots:
+        os.makedirs(f"{top}/{x}_{y}")
+        for n, target in enumerate(targets_of(x, y)):
+            os.symlink(f"../../{target}", f"{top}/{x}_{y}/link{n}")
+    return top
+
+
+def seconds_for(top, radius):
+    """Returns the processor time of one survey."""
+    before = resource.getrusage(resource.RUSAGE_CHILDREN)
+    command = [os.environ["PROGRAM"], top, "-r", str(radius), "-b", "1T"]
+    subprocess.run(command, check=True, capture_output=True)
+    after = resource.getrusage(resource.RUSAGE_CHILDREN)
+    return after.ru_utime + after.ru_stime - before.ru_utime - before.ru_stime
+
+
+def expect_like_twin(case, survey, twin):
+    ratio = seconds_for(*survey) / seconds_for(*twin)
+    print(f"{case}: {ratio:.1f} times its twin", flush=True)
+    assert ratio <= ALLOWED_RATIO, case
+
+
+rng = random.Random(1)
+for pack in range(16):
+    for n in range(3000):
+        make_file(f"packs/{pack}/{n}/mesh")
+mixed = make_map("mixed", BLOCK, lambda x, y: [f"packs/{rng.randrange(16)}"])
+regions = make_map("regions", BLOCK, lambda x, y: [f"packs/{x // 50 * 4 + y // 50}"])
+expect_like_twin("scattered packs", (mixed, 1), (regions, 1))
+
+checkered = make_map("checkered", BLOCK, lambda x, y: ["packs/0", "packs/1", "packs/2"] if (x + y) % 2 else [])
+expect_like_twin("a library in every other square", (checkered, 0), (checkered, 3))
