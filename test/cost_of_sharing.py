@@ -10,6 +10,7 @@ import subprocess
 
 SIDE = 200
 BLOCK = [(x, y) for x in range(SIDE) for y in range(SIDE)]
+ENTRIES = 10000
 ALLOWED_RATIO = 3
 
 
@@ -37,9 +38,9 @@ def seconds_for(top, radius):
 
 
 def expect_like_twin(case, survey, twin):
-    ratio = seconds_for(*survey) / seconds_for(*twin)
-    print(f"{case}: {ratio:.1f} times its twin", flush=True)
-    assert ratio <= ALLOWED_RATIO, case
+    seconds, twin_seconds = seconds_for(*survey), seconds_for(*twin)
+    print(f"{case}: {seconds:.1f} s, against {twin_seconds:.1f} s", flush=True)
+    assert seconds <= ALLOWED_RATIO * twin_seconds, case
 
 
 rng = random.Random(1)
@@ -52,3 +53,42 @@ expect_like_twin("scattered packs", (mixed, 1), (regions, 1))
 
 checkered = make_map("checkered", BLOCK, lambda x, y: ["packs/0", "packs/1", "packs/2"] if (x + y) % 2 else [])
 expect_like_twin("a library in every other square", (checkered, 0), (checkered, 3))
+
+# However the packs are built, their size mustn't count each time that one comes or goes.
+for n in range(ENTRIES):
+    make_file(f"pool/{n}/mesh")
+
+
+def own_file(path, n):
+    make_file(path)
+
+
+def hard_link(path, n):
+    os.link(f"pool/{rng.randrange(ENTRIES)}/mesh", path)
+
+
+def link_to_shared_folder(path, n):
+    os.symlink(f"../../pool/{rng.randrange(ENTRIES)}", path)
+
+
+def folder_that_needs_others(path, n):
+    make_file(f"{path}/mesh")
+    os.symlink(f"../{rng.randrange(n + 1)}", f"{path}/needs")
+    os.symlink(f"../{rng.randrange(n + 1)}/mesh", f"{path}/borrows")
+
+
+def folder_that_links_back(path, n):
+    make_file(f"{path}/mesh")
+    os.symlink("..", f"{path}/up")
+
+
+scattered = make_map("scattered", BLOCK, lambda x, y: [f"built/{rng.randrange(4)}"])
+quarters = make_map("quarters", BLOCK, lambda x, y: [f"built/{x * 4 // SIDE}"])
+kinds = own_file, hard_link, link_to_shared_folder, folder_that_needs_others, folder_that_links_back
+for make_entry in kinds:
+    for pack in range(4):
+        os.makedirs(f"built/{pack}")
+        for n in range(ENTRIES):
+            make_entry(f"built/{pack}/{n}", n)
+    expect_like_twin(f"packs of {make_entry.__name__}", (scattered, 0), (quarters, 0))
+    os.rename("built", make_entry.__name__)
