@@ -62,3 +62,30 @@ pub fn reachable(links: [List<Size>], starts: [Size]) -> Set<Size> {
 
   found
 }
+
+// Returns, for each of `count` items, the groups that list it.
+pub fn invert(groups: [List<Size>], count: Size) -> List<List<Size>> {
+  claim result.size == count
+  claim every group: Int {
+    every item: Int {
+      has_link(result, item, group) == has_link(groups, group, item)
+    }
+  }
+
+  var inverted = List.filled(count, List<Size>())
+  for group, items in groups {
+    for at, item in items {
+      invariant every other: Int {
+        every each: Int {
+          has_link(inverted, each, other)
+            == ((other < group and has_link(groups, other, each))
+              or (other == group and lists(items[..at], each)))
+        }
+      }
+
+      inverted[item].push(group)
+    }
+  }
+
+  inverted
+}

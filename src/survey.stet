@@ -1,4 +1,5 @@
 // Slides the neighborhood across the map, to measure every spot and every border crossing.
+import ./bundles { Bundled }
 import ./fresh_count { asset_length, bytes_at, is_needed, new_bytes, problem_at }
 import ./lines { Axis, Stop, is_due, is_in_order, is_line, is_route, visits }
 import ./neighborhood { Neighborhood }
@@ -67,9 +68,12 @@ pub fn survey(world: World, neighborhood: Neighborhood) -> Survey {
     any square in world.squares { square.spot == reading.spot }
   }
 
-  rows = sweep(world, neighborhood, :rows)
-  columns = sweep(world, neighborhood, :columns)
-  Survey { readings: rows.readings, crossings: rows.crossings + columns.crossings }
+  bundled = bundles.bundle(world)
+  rows = sweep(bundled.world, neighborhood, :rows)
+  columns = sweep(bundled.world, neighborhood, :columns)
+  found = Survey { readings: rows.readings, crossings: rows.crossings + columns.crossings }
+  proof exact_for_original(found, bundled, world, neighborhood)
+  found
 }
 
 // Returns the readings in the order of the world's squares.

@@ -1,7 +1,7 @@
 // Which squares reach an asset. The links are followed backward, so that an asset with few users
 // costs little however large the world is.
 import ./fresh_count { lists, reaches_asset }
-import ./reach { has_link, has_path, joined_path, longer_path, reachable, spreads }
+import ./reach { has_link, has_path, invert, joined_path, longer_path, reachable, spreads }
 import ./world { World }
 
 part proofs/users
@@ -69,31 +69,4 @@ pub fn Users.of(self, world: ProofOnly<World>, asset: Size) -> Set<Size> {
   }
 
   found
-}
-
-// Returns, for each of `count` items, the groups that list it.
-fn invert(groups: [List<Size>], count: Size) -> List<List<Size>> {
-  claim result.size == count
-  claim every group: Int {
-    every item: Int {
-      has_link(result, item, group) == has_link(groups, group, item)
-    }
-  }
-
-  var inverted = List.filled(count, List<Size>())
-  for group, items in groups {
-    for at, item in items {
-      invariant every other: Int {
-        every each: Int {
-          has_link(inverted, each, other)
-            == ((other < group and has_link(groups, other, each))
-              or (other == group and lists(items[..at], each)))
-        }
-      }
-
-      inverted[item].push(group)
-    }
-  }
-
-  inverted
 }

@@ -47,6 +47,42 @@ pub proof fn joined_path(links: [List<Size>], start: Int, middle: Int, end: Int)
   spreads(links, folder => has_path(links, start, folder), middle, end)
 }
 
+pub proof fn last_step(links: [List<Size>], start: Int, end: Int) {
+  claim has_path(links, start, end)
+    == (start == end or any parent in 0..links.size {
+      has_link(links, parent, end) and has_path(links, start, parent)
+    })
+
+  empty_path(links, start)
+  prove every parent in 0..links.size {
+    if has_link(links, parent, end) and has_path(links, start, parent) {
+      has_path(links, start, end)
+    }
+  } by {
+    longer_path(links, start, parent, end)
+  }
+
+  if has_path(links, start, end) {
+    prove every parent in 0..links.size {
+      every child in links[parent] {
+        if has_path(links, start, parent) { has_path(links, start, child) }
+      }
+    } by {
+      longer_path(links, start, parent, child)
+    }
+
+    spreads(
+      links,
+      folder => has_path(links, start, folder)
+        and (start == folder or any parent in 0..links.size {
+          has_link(links, parent, folder) and has_path(links, start, parent)
+        }),
+      start,
+      end,
+    )
+  }
+}
+
 // What every link passes on, every path does.
 pub proof fn spreads(links: [List<Size>], holds: fn(Int) -> Bool, start: Int, end: Int) {
   require holds(start), has_path(links, start, end)

@@ -121,3 +121,22 @@ proof fn nothing_is_missed(found: Survey, stops: [Stop], world: World, axis: Axi
   claim every square in world.squares { found.has_reading(square.spot) }
   claim found.joins_all(world, axis)
 }
+
+proof fn exact_for_original(
+  found: Survey,
+  bundled: Bundled,
+  world: World,
+  neighborhood: Neighborhood,
+) {
+  require bundled.stands_for(world), found.is_exact(bundled.world, neighborhood)
+  claim found.is_exact(world, neighborhood)
+
+  prove every reading in found.readings { reading.is_exact(world, neighborhood) } by {
+    bundled.has_same_counts(world, neighborhood, reading.spot, reading.spot)
+  }
+
+  prove every crossing in found.crossings { crossing.is_exact(world, neighborhood) } by {
+    bundled.has_same_counts(world, neighborhood, crossing.origin, crossing.destination)
+    bundled.has_same_counts(world, neighborhood, crossing.destination, crossing.origin)
+  }
+}

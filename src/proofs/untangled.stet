@@ -71,3 +71,35 @@ proof fn both_ways(
     spreads(backward, i => 0 <= i < heads.size and has_path(original, i, heads[i]), head, folder)
   }
 }
+
+// A folder's head leads to just what the folder did.
+pub proof fn Untangled.keeps_paths(self, original: [List<Size>], start: Int, end: Int) {
+  require @stands_for(original), 0 <= start < original.size, 0 <= end < original.size
+  claim has_path(@links, @heads[start], end) == has_path(original, start, end)
+
+  head = @heads[start]
+  if has_path(@links, head, end) {
+    prove every parent in 0..@links.size {
+      every child in @links[parent] {
+        if has_path(original, start, parent) { has_path(original, start, child) }
+      }
+    } by {
+      joined_path(original, start, parent, child)
+    }
+
+    spreads(@links, folder => has_path(original, start, folder), head, end)
+  }
+
+  if has_path(original, start, end) {
+    prove every parent in 0..@links.size {
+      every child in @links[parent] {
+        if has_path(@links, head, parent) { has_path(@links, head, child) }
+      }
+    } by {
+      longer_path(@links, head, parent, child)
+    }
+
+    empty_path(@links, head)
+    spreads(original, i => 0 <= i < @heads.size and has_path(@links, head, @heads[i]), start, end)
+  }
+}
