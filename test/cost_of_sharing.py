@@ -92,3 +92,12 @@ for make_entry in kinds:
             make_entry(f"built/{pack}/{n}", n)
     expect_like_twin(f"packs of {make_entry.__name__}", (scattered, 0), (quarters, 0))
     os.rename("built", make_entry.__name__)
+
+# Many folders that lead to each other take no longer than as many that don't.
+for n in range(3 * ENTRIES):
+    for library, target in ("cyclic", ".."), ("acyclic", "../../pool/0"):
+        os.makedirs(f"{library}/{n}")
+        os.symlink(target, f"{library}/{n}/link")
+in_cycle = make_map("in_cycle", [(0, 0)], lambda x, y: ["cyclic"])
+no_cycle = make_map("no_cycle", [(0, 0)], lambda x, y: ["acyclic"])
+expect_like_twin("a library whose folders link back to it", (in_cycle, 0), (no_cycle, 0))
