@@ -33,7 +33,7 @@ pub fn reachable(links: [List<Size>], starts: [Size]) -> Set<Size> {
     result.has(folder) == any start in starts { has_path(links, start, folder) }
   }
 
-  var found = Set.of(starts), pending = copy starts
+  var found = Set.of(starts), pending = found.keys()
   prove every start in starts { has_path(links, start, start) } by { empty_path(links, start) }
   while pending.pop() is some(parent) {
     invariant is_partial_search(links, starts, found, pending)
