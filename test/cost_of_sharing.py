@@ -101,3 +101,14 @@ for n in range(3 * ENTRIES):
 in_cycle = make_map("in_cycle", [(0, 0)], lambda x, y: ["cyclic"])
 no_cycle = make_map("no_cycle", [(0, 0)], lambda x, y: ["acyclic"])
 expect_like_twin("a library whose folders link back to it", (in_cycle, 0), (no_cycle, 0))
+
+
+def map_with_library(top, spots):
+    """Each square also links to one part of the library, so no two parts are loaded alike."""
+    parts = iter(range(ENTRIES))
+    return make_map(top, spots, lambda x, y: ["pool", f"pool/{next(parts)}"])
+
+
+block = map_with_library("block", [(n % 100, n // 100) for n in range(ENTRIES)])
+road = map_with_library("road", [(n, 0) for n in range(ENTRIES)])
+expect_like_twin("a long, narrow map", (road, 3), (block, 3))
