@@ -112,3 +112,15 @@ def map_with_library(top, spots):
 block = map_with_library("block", [(n % 100, n // 100) for n in range(ENTRIES)])
 road = map_with_library("road", [(n, 0) for n in range(ENTRIES)])
 expect_like_twin("a long, narrow map", (road, 3), (block, 3))
+
+# The map's shape mustn't matter, however its rows and columns begin and end.
+bends = [0]
+while len(bends) < ENTRIES:
+    bends.append(min(max(bends[-1] + rng.choice([-1, 0, 1]), 0), 20))
+shapes = {
+    "a road that winds south": [(x, y) for y, x in enumerate(bends)],
+    "a road that winds east": list(enumerate(bends)),
+    "islands": [(n * 9, rng.randrange(20)) for n in range(ENTRIES)],
+}
+for case, spots in shapes.items():
+    expect_like_twin(case, (map_with_library(case, spots), 3), (block, 3))
