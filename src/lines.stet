@@ -157,7 +157,7 @@ pub spec fn step_is_right(step: Step, square: Int, was_due: Bool, is_now_due: Bo
     and lists(step.leaving, square) == (was_due and not is_now_due)
 }
 
-// Returns a step for each stop on `line`, and one more that unloads what's left at its end.
+// Returns a step for each stop on `line`, and one more with what's left loaded at its end.
 // `stops` is the whole route.
 pub fn plan_steps(
   line: [Stop],

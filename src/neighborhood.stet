@@ -9,8 +9,7 @@ pub type Shape = square | circle
 
 pub data Neighborhood { radius: Radius, shape: Shape }
 
-// Whether the square at `other` is loaded while the player is at `center`. The tests use this to
-// draw what `is_near` means.
+// Whether the square at `other` is loaded while the player is at `center`.
 pub fn Neighborhood.covers(self, center: Spot, other: Spot) -> Bool {
   claim result == is_near(self, center, other)
 

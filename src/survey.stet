@@ -1,6 +1,6 @@
 // Slides the neighborhood across the map, to measure every spot and every border crossing.
 import ./bundles { Bundled }
-import ./fresh_count { asset_length, bytes_at, is_needed, new_bytes, problem_at }
+import ./fresh_count { asset_length, bytes_at, is_needed, lists, new_bytes, problem_at }
 import ./lines { Axis, Stop, is_due, is_in_order, is_line, is_route, visits }
 import ./neighborhood { Neighborhood }
 import ./window { Window, holds_asset }
@@ -96,16 +96,17 @@ fn sweep(world: World, neighborhood: Neighborhood, axis: Axis) -> Survey {
   }
 
   stops = lines.route(world, axis)
-  var found = Survey {}, window = Window.new(world), done = 0
+  var found = Survey {}, window = Window.new(world), loaded = List<Size>(), done = 0
   while done < stops.size {
     // The lines that have been walked are exact, and have every reading and crossing.
     invariant found.is_exact(world, neighborhood) and found.follows(stops, done, axis)
+    invariant window.is_in_step(world) and holds_just(window, world, loaded)
     invariant if 0 < done < stops.size {
       axis.across(stops[done - 1].spot) < axis.across(stops[done].spot)
     }
 
     line = lines.first_line(stops[done..], axis)
-    walked = walk_line(line, stops, axis, neighborhood, world, edit window)
+    walked = walk_line(line, stops, axis, neighborhood, world, edit window, edit loaded)
     found.readings.extend(walked.readings)
     found.crossings.extend(walked.crossings)
     done += line.size
@@ -115,7 +116,7 @@ fn sweep(world: World, neighborhood: Neighborhood, axis: Axis) -> Survey {
   found
 }
 
-// `stops` is the whole route, of which `line` is a part.
+// `stops` is the whole route, of which `line` is a part. `loaded` has the window's squares.
 fn walk_line(
   line: [Stop],
   stops: [Stop],
@@ -123,19 +124,26 @@ fn walk_line(
   neighborhood: Neighborhood,
   world: World,
   edit window: Window,
+  edit loaded: List<Size>,
 ) -> Survey {
   proved require line.size > 0,
     is_route(stops, world, axis),
     is_line(line, axis, axis.across(line[0].spot))
-  proved require window.is_in_step(world), window.is_empty(world)
-  claim window.is_in_step(world) and window.is_empty(world)
+  proved require window.is_in_step(world), holds_just(window, world, loaded)
+  claim window.is_in_step(world) and holds_just(window, world, loaded)
   claim result.is_exact(world, neighborhood) and result.follows(line, line.size, axis)
 
   steps = lines.plan_steps(line, stops, axis, neighborhood, world)
+
+  // The last line's squares go only after this one's have come, so that what they share stays.
+  window.set_all_loaded(world, steps[0].entering, true)
+  left_behind = loaded.filter(i => not neighborhood.covers(line[0].spot, world.squares[i].spot))
+  window.set_all_loaded(world, left_behind, false)
+
   var found = Survey {}
   for at, stop in line {
     invariant window.is_in_step(world)
-      and holds_stops(window, world, neighborhood, line, at - 1, at - 1)
+      and holds_stops(window, world, neighborhood, line, max(at - 1, 0), max(at - 1, 0))
     invariant found.is_exact(world, neighborhood) and found.follows(line, at, axis)
 
     // Loading comes first, so that for a moment the window holds both neighborhoods. What that has
@@ -152,7 +160,7 @@ fn walk_line(
     found.add(here, combined)
   }
 
-  window.set_all_loaded(world, steps[line.size].leaving, false)
+  loaded = steps[line.size].leaving
   found
 }
 

@@ -16,6 +16,11 @@ spec fn holds_stops(
   }
 }
 
+spec fn holds_just(window: Window, world: World, squares: [Size]) -> Bool {
+  window.is_loaded.size == world.squares.size
+    and every i in 0..world.squares.size { window.is_loaded[i] == lists(squares, i) }
+}
+
 proof fn one_neighborhood(
   window: Window,
   world: World,
