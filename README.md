@@ -63,11 +63,21 @@ Spots: 4 over budget, 4 unverified, 24 within budget
 The exit code is 0 if every spot is within budget, 1 if any is over or unverified, 2 if the survey
 couldn't be made, and 3 if the report couldn't be written. NOTES.md has the finer rules.
 
-On four cores with a warm cache, 256 by 256 squares with 1.3 million files and links take about 2 s
-and 110 MB at radius 3, and about 20 s at a radius that covers the whole map. A shared folder is
-held in memory once, however many squares link to it. Naming the assets under a spot or a crossing
-goes through all that it loads, so with 100,000 shared assets `--top 1000` takes 8 s. `--assets 0`
-skips that.
+On four cores with a warm cache, 256 by 256 squares with 1.3 million files and links take about 3 s
+and 170 MB at radius 3, and about 8 s at a radius that covers the whole map. A shared folder is held
+in memory once, however many squares link to it. Naming the assets under a spot or a crossing goes
+through all that it loads, so with 100,000 shared assets `--top 1000` takes 8 s. `--assets 0` skips
+that.
+
+Assets that are always loaded together, such as a pack's, are totaled as one. So the map's shape
+hardly matters, and nor does where a pack is linked from. A survey is still slow if a large folder
+keeps coming into the neighborhood and leaving it, and its assets are each shared in a different
+way. On 256 by 256 squares:
+
+- **Scattered packs that overlap at random** take 35 s at radius 3, with 100 packs and 100,000 files
+  that are each in 12 of them.
+- **A library that's linked both whole and file by file** takes 25 s at radius 0, if every other
+  square links to it and each square also links to a different one of its 100,000 files.
 
 These aren't measured, and so can't fail the survey:
 
@@ -97,7 +107,10 @@ These can still go unnoticed:
   as a network disk may.
 - Any change after that check. The report is then on the world as it was before.
 
-A copy that an editor leaves in a square for the whole check counts as an asset.
+A copy that an editor still hasn't renamed by then counts as an asset.
+
+The check adds up to a quarter to most surveys' time, and nearly half if almost every name is a link
+to a file. It takes longer if the disk's clock is ahead, as every folder is then read twice.
 
 ## Ignoring files
 
@@ -154,7 +167,8 @@ budget is named, and gets no cuts of its own.
 
 On 256 by 256 squares at radius 3, with the whole map as one area, `--cuts 100` adds about 1 s. A
 cut of an asset that most squares use takes about 20 ms, so 100 of those in each of five areas add
-up to 10 s. Each cut also goes through all that its spot loads, and `--keep` totals the map again.
+up to 10 s. It takes twice that if the spot that it was picked for turns out not to need it. Each
+cut also goes through all that its spot loads, and `--keep` totals the map again.
 
 ## What's proved
 
@@ -225,6 +239,7 @@ These jobs are only tested too:
 - Asking the system about the right path, and filing every answer, with none dropped, under the
   name, folder or square that it was asked for. That includes telling a link from a file, resolving
   it, and not calling a sound name unmeasurable.
+- Noticing that a file was saved, added or removed during the survey.
 - Reading the options and the squares' names, which names your `--ignore` patterns match, and the
   paths and reasons that are shown.
 - Which spots share an area, the order of the areas, which spot is shown as an area's heaviest, and
@@ -236,11 +251,12 @@ These jobs are only tested too:
 - Time. Memory is only measured by hand.
 
 The tests use a simulated disk, with generated tangles of links that are compared with a count by
-hand, with each call failed in turn, and with a link or a folder switched before each call. Equal
-inodes on two disks, a file that grows and a folder that can't be read are only tried there. Plans
-are compared with a slow one on generated worlds, and short patterns with a slow matcher. Scripts
-run the built program on real folders, with and without `--ignore`, compare it with a separate
-count, make the listed cuts and survey again, check that the world is unchanged, and time long
-lists, heavily linked worlds and cuts on a large map.
+hand, with each call failed in turn, and with a link or a folder switched, or assets saved, before
+each call. Equal inodes on two disks, a file that grows and a folder that can't be read are only
+tried there. Plans are compared with a slow one on generated worlds, and short patterns with a slow
+matcher. Scripts run the built program on real folders, with and without `--ignore`, compare it with
+a separate count, make the listed cuts and survey again, save assets during a survey, and check that
+the world is unchanged. They time long lists, heavily linked worlds, scattered packs, narrow maps
+and cuts on a large map.
 
 Indexes and overflow are checked at run time.
