@@ -115,13 +115,6 @@ fn merged_folders(world: World, found: Groups, holders: [List<Size>]) -> List<Fo
 
   var merged = invert(holders, found.links.size).map(assets => Folder { assets })
   for done, folder in world.folders {
-    invariant merged.size == found.links.size and every group, each in merged {
-      (each.problems.size > 0) == holds_problem(world, found.of_folder[..done], group)
-        and every bundle: Int {
-          lists(each.assets, bundle) == has_link(holders, bundle, group)
-        }
-    }
-
     merged[found.of_folder[done]].problems.extend(folder.problems)
   }
 

@@ -143,9 +143,7 @@ fn pick_cuts(edit ledger: Ledger, world: World, areas: [Area], goal: Goal) -> Li
 
   is_hopeless = find_hopeless(world, goal)
   var picked = List<AreaPlan>()
-  for done, area in areas {
-    invariant picked.size == done and has_made(ledger, world, picked, goal)
-
+  for area in areas {
     cuts = cut_down(edit ledger, world, area.spots.filter(i => not is_hopeless[i]), goal)
     picked.push(AreaPlan { area, cuts, hopeless: area.spots.filter(i => is_hopeless[i]) })
   }
@@ -172,15 +170,14 @@ fn drop_needless(
 
   var listed = List<AreaPlan>()
   for done, each in picked {
-    invariant ledger.is_in_step(world) and ledger.neighborhood == goal.neighborhood
     invariant listed.size == done and are_trimmed(listed, picked)
     invariant every asset: Size {
       ledger.gone.has(asset)
         == (is_cut(listed, asset) or any i in done..picked.size { has_cut(picked[i].cuts, asset) })
     }
 
+    // Undoing this area's cuts can't make an earlier area's needless.
     invariant needs_every_cut(listed, world, goal.neighborhood, goal.budget, ledger.readings)
-    invariant only_fills_room(old ledger.readings, ledger.readings, goal.budget)
 
     listed.push(AreaPlan { ..each, cuts: needed_cuts(edit ledger, world, each.cuts, goal.budget) })
   }

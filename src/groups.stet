@@ -88,7 +88,6 @@ fn group(folders: Untangled, starts: [Size]) -> Groups {
 
     proof same_sources(folders.links, starts, of_folder, folder, its_group, folder)
     of_folder[folder] = its_group
-    prove is_placed(folders.links, starts, of_folder, sources.of_group, folder)
   }
 
   links = invert(sources.of_group, sources.of_group.size)

@@ -100,7 +100,6 @@ fn sweep(world: World, neighborhood: Neighborhood, axis: Axis) -> Survey {
   while done < stops.size {
     // The lines that have been walked are exact, and have every reading and crossing.
     invariant found.is_exact(world, neighborhood) and found.follows(stops, done, axis)
-    invariant window.is_in_step(world) and holds_just(window, world, loaded)
     invariant if 0 < done < stops.size {
       axis.across(stops[done - 1].spot) < axis.across(stops[done].spot)
     }

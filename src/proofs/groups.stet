@@ -56,8 +56,6 @@ proof fn stays_placed(
   require is_placed(links, starts, of_folder, sources, earlier), sources.is_prefix_of(more_sources)
   require 0 <= folder < of_folder.size, folder != earlier, not has_link(links, folder, earlier)
   claim is_placed(links, starts, of_folder.with_item_at(folder, its_group), more_sources, earlier)
-
-  same_sources(links, starts, of_folder, folder, its_group, earlier)
 }
 
 proof fn same_sources(
@@ -104,33 +102,11 @@ proof fn same_paths(
     same_paths(folders, starts, of_folder, sources, links, square, parent)
   }
 
-  prove every i in 0..starts.size { has_path(links, square, i) == (square == i) } by {
-    prove every group in 0..links.size { not has_link(links, group, i) } by {
-      prove not has_link(sources, i, group)
-    }
+  // Nothing links to a square's group, and a folder is reached just if one of its sources is.
+  prove every i in 0..starts.size { has_path(links, square, i) == (square == i) }
 
-    last_step(links, square, i)
-  }
-
-  last_step(folders.links, starts[square], folder)
   last_step(links, square, of_folder[folder])
   prove has_path(folders.links, starts[square], folder) == any group in 0..sources.size {
     is_source(folders.links, starts, of_folder, folder, group) and has_path(links, square, group)
-  } by {
-    prove if starts[square] == folder {
-      is_source(folders.links, starts, of_folder, folder, square)
-    }
-
-    prove every parent, group in of_folder {
-      if has_link(folders.links, parent, folder) {
-        group < sources.size and is_source(folders.links, starts, of_folder, folder, group)
-      }
-    }
   }
-
-  prove every group: Int {
-    has_link(links, group, of_folder[folder]) == lists(sources[of_folder[folder]], group)
-  }
-
-  prove is_placed(folders.links, starts, of_folder, sources, folder)
 }

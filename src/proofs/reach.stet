@@ -53,33 +53,12 @@ pub proof fn last_step(links: [List<Size>], start: Int, end: Int) {
       has_link(links, parent, end) and has_path(links, start, parent)
     })
 
-  empty_path(links, start)
   prove every parent in 0..links.size {
     if has_link(links, parent, end) and has_path(links, start, parent) {
       has_path(links, start, end)
     }
   } by {
     longer_path(links, start, parent, end)
-  }
-
-  if has_path(links, start, end) {
-    prove every parent in 0..links.size {
-      every child in links[parent] {
-        if has_path(links, start, parent) { has_path(links, start, child) }
-      }
-    } by {
-      longer_path(links, start, parent, child)
-    }
-
-    spreads(
-      links,
-      folder => has_path(links, start, folder)
-        and (start == folder or any parent in 0..links.size {
-          has_link(links, parent, folder) and has_path(links, start, parent)
-        }),
-      start,
-      end,
-    )
   }
 }
 

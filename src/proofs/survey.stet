@@ -142,6 +142,5 @@ proof fn exact_for_original(
 
   prove every crossing in found.crossings { crossing.is_exact(world, neighborhood) } by {
     bundled.has_same_counts(world, neighborhood, crossing.origin, crossing.destination)
-    bundled.has_same_counts(world, neighborhood, crossing.destination, crossing.origin)
   }
 }

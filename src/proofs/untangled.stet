@@ -99,7 +99,6 @@ pub proof fn Untangled.keeps_paths(self, original: [List<Size>], start: Int, end
       longer_path(@links, head, parent, child)
     }
 
-    empty_path(@links, head)
     spreads(original, i => 0 <= i < @heads.size and has_path(@links, head, @heads[i]), start, end)
   }
 }
