@@ -892,6 +892,8 @@ data BusyWorld {
   homes: [BusyFolder; 3],
   links: [BusyLink; 6],  // one in each folder
   first_saved: BusyAsset,
+  timing: Timing,
+  is_old: Bool,  // A new world is checked in another way.
 }
 
 // How much of each save happens during the survey.
@@ -916,7 +918,7 @@ fn BusyWorld.make_afresh(self) {
 // Saves every asset, at each moment of the command in turn. Unless it warns, the report has to be
 // the one on the world before the saves, or the one after.
 fn expect_report_or_warning(world: BusyWorld, command: Str) {
-  (timing, age) = (each(Timing.all), each(0s, 1m))
+  timing = world.timing
   paths = List.filled_by(3, i => world.path((world.first_saved + i) % 3))
   with_world([], () => {
     var reports = List<CommandResult>(), operation = 1
@@ -926,7 +928,7 @@ fn expect_report_or_warning(world: BusyWorld, command: Str) {
         for path in paths { start_saving(path) }
       }
 
-      scenarios.wait(age)
+      if world.is_old { scenarios.wait(1m) }
       if operation == 1 { reports.push(run_command(command)) }
       (result, was_in_time) = run_with_change(command, operation, () => {
         for path in paths {
@@ -951,14 +953,16 @@ test "no save gives a wrong report without a warning" (world: BusyWorld) with sc
   expect_report_or_warning(world, "w -r 1 -b 500 --assets 9")
 }
 
+type ToKeep = asset(BusyAsset) | folder(BusyFolder) | link_in(BusyFolder)
+
 // The plans before and after the saves spare what's kept, so a report that's one of them does too.
-test "no save changes which assets are spared" (
-  world: BusyWorld,
-  asset: BusyAsset,
-  folder: BusyFolder,
-) with scenarios {
-  path = "/here/{busy_folders[folder]}"
-  kept = each(world.path(asset), copy path, "{path}/link")
+test "no save changes which assets are spared" (world: BusyWorld, to_keep: ToKeep) with scenarios {
+  kept = match to_keep {
+    :asset(asset) => world.path(asset)
+    :folder(folder) => "/here/{busy_folders[folder]}"
+    :link_in(folder) => "/here/{busy_folders[folder]}/link"
+  }
+
   expect_report_or_warning(world, "w -r 1 -b 50 --cuts 9 --keep {kept}")
 }
 
