@@ -58,8 +58,8 @@ None.
   assets alone are over budget.
 - Of the assets there that are neither kept nor cut, the cut is the shortest that alone brings the
   spot's total down to the budget, or else the longest. Ties go by the path that's shown.
-- Once all the cuts are picked, each is judged once, in the report's order. It's dropped if, with its
-  asset put back and all the cuts that haven't been dropped made, no spot that loads it is over
+- Once all the cuts are picked, each is judged once, in the report's order. It's dropped if, with
+  its asset put back and all the cuts that haven't been dropped made, no spot that loads it is over
   budget. That goes for every spot on the map, listed or not, and even one whose kept assets alone
   are over budget. A spot that's only unverified isn't over budget.
 - "Used by" gives every square that reaches the asset by a name that isn't ignored, however far

@@ -37,7 +37,7 @@ pub fn read(path: Str, identity: Identity, ignored: Patterns) -> (List<Entry>, L
     }
   }
 
-  // A copy has no spare room.
+  // Every listing is kept until the scan ends, and a copy has no spare room.
   (entries, copy listing)
 }
 
@@ -67,11 +67,8 @@ pub fn confirm(entry: Entry) {
 fn File.look_again(self, path: Str) -> Doubt? {
   target = if @is_link { disk.follow(path) } else { disk.look_up(path).target }
   match target {
-    :file(found, _) | :folder(found) => if found == @identity {
-      none
-    } else {
-      fail Replaced { path }
-    }
+    :file(found, _) | :folder(found) if found == @identity => none
+    :file(_, _) | :folder(_) => fail Replaced { path }
     :unmeasurable(reason) => Doubt { path, reason }
   }
 }

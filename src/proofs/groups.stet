@@ -102,9 +102,16 @@ proof fn same_paths(
     same_paths(folders, starts, of_folder, sources, links, square, parent)
   }
 
-  // Nothing links to a square's group, and a folder is reached just if one of its sources is.
-  prove every i in 0..starts.size { has_path(links, square, i) == (square == i) }
+  // Nothing links to a square's group.
+  prove every i in 0..starts.size { has_path(links, square, i) == (square == i) } by {
+    prove every group in 0..links.size { not has_link(links, group, i) } by {
+      prove not has_link(sources, i, group)
+    }
 
+    last_step(links, square, i)
+  }
+
+  // A folder or a group is reached just if one of its sources is.
   last_step(links, square, of_folder[folder])
   prove has_path(folders.links, starts[square], folder) == any group in 0..sources.size {
     is_source(folders.links, starts, of_folder, folder, group) and has_path(links, square, group)
