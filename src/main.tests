@@ -847,8 +847,14 @@ fn warns_of_change(result: CommandResult) -> Bool {
   }
 }
 
-// Saves the files at each moment of the command in turn.
-fn expect_saves_fool_nobody(tree: [Str], command: Str, saved: [Str], expected_line: Str) {
+// Saves the files at each moment of the command in turn, and then holds it up for `stall`.
+fn expect_saves_fool_nobody(
+  tree: [Str],
+  command: Str,
+  saved: [Str],
+  expected_line: Str,
+  stall: Duration = 0s,
+) {
   operation = each(1..=80)
   with_world(tree, () => {
     right = run_command(command)
@@ -856,6 +862,7 @@ fn expect_saves_fool_nobody(tree: [Str], command: Str, saved: [Str], expected_li
 
     (result, was_in_time) = run_with_change(command, operation, () => {
       for path in saved { save(path) }
+      scenarios.wait(stall)
     })
 
     expect result == right or (was_in_time and warns_of_change(result))
@@ -972,6 +979,18 @@ test "a kept asset that's saved during the survey isn't cut" with scenarios {
     "w -r 0 -b 600 --cuts 1 --keep {each("9_9/art/hero", "9_9/art", "story")}",
     ["w/9_9/art/hero"],
     "cut 500 B: 9_9/rock",
+  )
+}
+
+// After the stall, the folder's new stamp is old enough to be relied on. So if it were taken after
+// the listing, it would vouch for names that were read before the save.
+test "a save is noticed even if the survey stalls while it's listing that folder" with scenarios {
+  expect_saves_fool_nobody(
+    ["w/9_9/art/hero 400", "w/9_9/rock 500"],
+    "w -r 0 -b 600 --cuts 1 --keep 9_9/art",
+    ["w/9_9/art/hero"],
+    "cut 500 B: 9_9/rock",
+    stall: 10s,
   )
 }
 

@@ -291,3 +291,13 @@ test "nothing that can't be measured is ignored" {
   expect describe("w", ["*"]) == describe("w").map(line => line.replace("0_2=10 ", ""))
   expect describe("w", ["*"])[1..] == ["0_1: 0_1/pipe? 0_1/locked?", "0_2: 0_2?"]
 }
+
+test "a file that's added during the scan is a problem in its own folder, and in no other" {
+  make_tree(["w/0_0/a 1", "w/0_1/b 2", "w/0_1/late 3", "w/0_2/c 4"])
+
+  // The first listing of 0_1 comes before the file does.
+  Fs.list.answer_next(:ok(["0_0", "0_1", "0_2"]))
+  Fs.list.answer_next(:ok(["a"]))
+  Fs.list.answer_next(:ok(["b"]))
+  expect describe("w") == ["0_0: 0_0/a=1", "0_1: 0_1/b=2 0_1/late?", "0_2: 0_2/c=4"]
+}
