@@ -21,6 +21,12 @@ fn section(result: CommandResult, title: Str) -> List<Text> {
   rest.cut_text("\n\n").0.lines().map(line => "{line.trim()}")
 }
 
+const legend = """
+  within budget:  . up to 20%   : 40%   - 60%   = 80%   + 100%
+  over budget:    # up to 125%  @ more  ! over, and something couldn't be measured
+  unverified:     ? something couldn't be measured
+  """
+
 const street: List<Str> = [
   "w/shared/tree 300",
   "w/0_0/tree -> ../shared/tree",
@@ -45,9 +51,7 @@ test "the report on a small world" with scenarios {
 
       0  - - @ + +
 
-      within budget:  . up to 20%   : 40%   - 60%   = 80%   + 100%
-      over budget:    # up to 125%  @ more  ! over, and something couldn't be measured
-      unverified:     ? something couldn't be measured
+      {legend}
 
       Heaviest spots
         2_0: 1.1 KiB (1,100 bytes), over budget by 350 B
@@ -135,6 +139,158 @@ test "a circle leaves out the corners" with scenarios {
   })
 }
 
+test "a circle of radius 1 loads just the squares that share a side" with scenarios {
+  tree: List<Str> = ["w/0_0/hut 10", "w/1_0/inn 20", "w/0_1/mill 30", "w/1_1/keep 40"]
+  with_world(tree, () => {
+    result = run_command("w --radius 1 --budget 75 --shape circle --top 2")
+    expect result.exit_code == 1 and result.stderr == ""
+    expect result.stdout == """
+      World:   4 squares, 4 distinct assets, 100 B
+      Radius:  1 (circle)
+      Budget:  75 B
+
+         0 1
+
+      0  = +
+      1  # #
+
+      {legend}
+
+      Heaviest spots
+        1_1: 90 B, over budget by 15 B
+                40 B  44%  1_1/keep
+                30 B  33%  0_1/mill
+                20 B  22%  1_0/inn
+        0_1: 80 B, over budget by 5 B
+                40 B  50%  1_1/keep
+                30 B  38%  0_1/mill
+                10 B  12%  0_0/hut
+
+      Worst crossings
+        0_0 -> 1_0: 40 B to load
+                40 B 100%  1_1/keep
+        0_0 -> 0_1: 40 B to load
+                40 B 100%  1_1/keep
+
+      Spots: 2 over budget, 0 unverified, 2 within budget
+
+      """
+  })
+}
+
+test "a budget may have a fraction, and the assets that aren't named are summed up" with scenarios {
+  tree: List<Str> = [
+    "w/0_0/wall 768", "w/0_0/b/door 256", "w/0_0/a 256", "w/0_0/.hidden 128", "w/0_0/z 128",
+  ]
+  with_world(tree, () => {
+    result = run_command("w -r 0 -b 1.5K")
+    expect result.exit_code == 0 and result.stderr == ""
+    expect result.stdout == """
+      World:   1 square, 5 distinct assets, 1.5 KiB
+      Radius:  0 (square)
+      Budget:  1.5 KiB (1,536 bytes)
+
+         0
+
+      0  +
+
+      {legend}
+
+      Heaviest spots
+        0_0: 1.5 KiB (1,536 bytes), within budget by 0 B
+               768 B  50%  0_0/wall
+               256 B  17%  0_0/a
+               256 B  17%  0_0/b/door
+               256 B  17%  (2 more)
+
+      Spots: 0 over budget, 0 unverified, 1 within budget
+
+      """
+  })
+}
+
+test "coordinates may be negative or have leading zeros, and a gap is drawn as a tilde"
+    with scenarios {
+  tree: List<Str> = [
+    "w/-1_0/pier 15", "w/00_00/town 45", "w/012_3/isle 130", "w/3-4/typo 500", "w/notes.txt 9",
+  ]
+  with_world(tree, () => {
+    result = run_command("w --radius 1 --budget 100 --top 3 --assets 1")
+    expect result.exit_code == 1 and result.stderr == ""
+    expect result.stdout == """
+      World:   3 squares, 3 distinct assets, 190 B
+      Radius:  1 (square)
+      Budget:  100 B
+      Folders that aren't squares: 3-4
+
+         -     1
+         1 0 ~ 2
+
+      0  - -
+      ~
+      3        @
+
+      {legend}
+
+      Heaviest spots
+        12_3: 130 B, over budget by 30 B
+               130 B 100%  012_3/isle
+        -1_0: 60 B, within budget by 40 B
+                45 B  75%  00_00/town
+                15 B  25%  (1 more)
+        0_0: 60 B, within budget by 40 B
+                45 B  75%  00_00/town
+                15 B  25%  (1 more)
+
+      Spots: 1 over budget, 0 unverified, 2 within budget
+
+      """
+  })
+}
+
+test "a crossing from a square that isn't a folder is unverified" with scenarios {
+  tree: List<Str> = ["w/1_0/a 25", "w/0_1/a 25", "w/1_1/a 0", "w/2_1/a 25", "w/1_2/a 25", "w/2_2 3"]
+  with_world(tree, () => {
+    result = run_command("w --radius 0 --budget 50 --top 9 --assets 0")
+    expect result.exit_code == 1 and result.stderr == ""
+    expect result.stdout == """
+      World:   6 squares, 5 distinct assets, 100 B
+      Radius:  0 (square)
+      Budget:  50 B
+
+         0 1 2
+
+      0    -
+      1  - . -
+      2    - ?
+
+      {legend}
+
+      Heaviest spots
+        1_0: 25 B, within budget by 25 B
+        0_1: 25 B, within budget by 25 B
+        2_1: 25 B, within budget by 25 B
+        1_2: 25 B, within budget by 25 B
+        1_1: 0 B, within budget by 50 B
+        2_2: 0 B, unverified
+
+      Worst crossings
+        1_1 -> 0_1: 25 B to load
+        1_1 -> 2_1: 25 B to load
+        1_1 -> 1_0: 25 B to load
+        1_1 -> 1_2: 25 B to load
+        2_2 -> 1_2: 25 B to load, unverified
+        2_2 -> 2_1: 25 B to load, unverified
+
+      Couldn't be measured
+        2_2: a square has to be a folder
+
+      Spots: 0 over budget, 1 unverified, 5 within budget
+
+      """
+  })
+}
+
 test "a world that can't be surveyed is refused" with scenarios {
   with_world(["empty/", "twice/0_0/", "twice/00_0/", "far/9999999999_0/"], () => {
     expect run_command("gone -r 1 -b 1") == refusal("gone: no such file or folder")
@@ -143,6 +299,24 @@ test "a world that can't be surveyed is refused" with scenarios {
     expect run_command("twice -r 1 -b 1") == refusal("00_0 and 0_0 name the same square")
     expect run_command("far -r 1 -b 1")
       == refusal("9999999999_0: a coordinate has to fit in 32 bits")
+  })
+}
+
+test "a world is refused for what its names say, even if it has assets" with scenarios {
+  tree: List<Str> = [
+    "twice/1_2/a 1",
+    "twice/01_2/b 1",
+    "typo/shared/oak 5",
+    "typo/3-4/typo 5",
+    "far/0_0/a 1",
+    "far/2147483648_0/b 1",
+  ]
+  with_world(tree, () => {
+    expect run_command("twice -r 1 -b 100") == refusal("01_2 and 1_2 name the same square")
+    expect run_command("typo -r 1 -b 100")
+      == refusal("typo: no folder is named as a square, like 3_-4")
+    expect run_command("far -r 1 -b 100")
+      == refusal("2147483648_0: a coordinate has to fit in 32 bits")
   })
 }
 
@@ -542,12 +716,6 @@ test "a file that's named as a square isn't cut, since the square would go too" 
       """
   })
 }
-
-const legend = """
-  within budget:  . up to 20%   : 40%   - 60%   = 80%   + 100%
-  over budget:    # up to 125%  @ more  ! over, and something couldn't be measured
-  unverified:     ? something couldn't be measured
-  """
 
 test "ignored files are in no figure, and the heading gives the patterns" with scenarios {
   tree: List<Str> = [
