@@ -4,6 +4,8 @@ import ./disk { Entry }
 
 pub type Patterns { wildcards: List<Text> }
 
+pub const nothing = Patterns { wildcards: [] }
+
 // Only `*` is special in a pattern, so the library's other two special characters are escaped.
 pub fn Patterns.new(given: [Text]) -> Patterns {
   Patterns { wildcards: given.map(pattern => pattern.replace(`\`, `\\`).replace("?", `\?`)) }
@@ -24,4 +26,5 @@ pub fn Patterns.leave_out(self, entry: Entry) -> Bool {
 
 pub proof fn nothing_is_left_out_unasked(entry: Entry) {
   claim not Patterns.new([]).leave_out(entry)
+  claim not nothing.leave_out(entry)
 }

@@ -1,10 +1,9 @@
 // Finds the files that --keep protects. This is apart from the scan, so that a kept folder that no
 // square reaches adds nothing to the report.
-import cores
 import io
+import ./changes { Snapshot }
 import ./disk { Entry, Identity }
-import ./ignore { Patterns }
-import ./listing { Listing }
+import ./ignore
 
 // `path` is as it was given.
 pub data CantKeep { path: Text, reason: Text }
@@ -12,8 +11,10 @@ pub data CantKeep { path: Text, reason: Text }
 pub type Kept {
   pub readonly files: Set<Identity> = Set(),
   folders: Set<Identity> = Set(),  // Each is listed once, however many of the paths reach it.
-  starts: List<Entry> = [],        // where the paths led
-  listings: List<Listing> = [],
+
+  // These are for the second look.
+  pub readonly starts: List<Entry> = [],  // where the paths led
+  pub readonly snapshots: List<Snapshot> = [],
 }
 
 // Finds the files that `paths` lead to. Those that aren't absolute are relative to `root`.
@@ -31,13 +32,15 @@ pub fn find(root: Str, paths: [Text]) -> Kept {
   kept
 }
 
-// Fails unless the paths still lead to the same files. If they do, any look at one of those since
-// `find` saw the identity that's in `files`.
-pub fn Kept.confirm(self) {
-  for start in @starts { listing.confirm(start) }
-  for doubts in cores.map(@listings, first_look => first_look.look_again(Patterns.new([]))) {
-    if doubts.first() is some(doubt) { fail doubt }
+// Adds files that have been looked up already.
+pub fn Kept.add_files(edit self, entries: [Entry]) {
+  claim every file in old @files { @files.has(file) }
+
+  for entry in entries {
+    if entry.target is :file(file, _) { _ = @files.add(file) }
   }
+
+  @starts = entries + @starts
 }
 
 // Adds every file that can be reached from `start`, which is where `path` points.
@@ -48,9 +51,9 @@ fn Kept.add_all(edit self, path: Str, start: Str) {
     match entry.target {
       :file(file, _) => _ = @files.add(file)
       :folder(folder) => if @folders.add(folder) {
-        (entries, remembered) = listing.read(entry.real_path(folder), folder, Patterns.new([]))
+        (entries, snapshot) = changes.first_look(entry.real_path(folder), folder, ignore.nothing)
         pending.append(entries)
-        if remembered is some(first_look) { @listings.push(first_look) }
+        if snapshot is some(taken) { @snapshots.push(taken) }
       }
       // Going on without what's hidden there could get a kept asset cut.
       :unmeasurable(reason) => if not entry.is_dead_end() {

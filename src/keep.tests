@@ -1,7 +1,8 @@
 import file_details
 import system { FakeDisk }
-import ./listing { Doubt }
+import ./changes { ChangeError }
 import ./trees { make_tree, start_saving }
+import ./world { Problem }
 
 with Fs, Disk, FileInfo, FileControl = FakeDisk.new()
 
@@ -83,10 +84,13 @@ test "whatever call fails, a kept file isn't left out silently" {
 test "a copy that appears in a kept folder is noticed" {
   make_tree(["w/story/deep/hero 1"])
   kept = find("/here/w", ["story"])
-  kept.confirm()
+  expect changes.second_look([], ignore.nothing, kept.starts, kept.snapshots) succeeds
   start_saving("w/story/deep/hero")
-  expect kept.confirm() fails Doubt {
-    path: "/here/w/story/deep/hero.new",
-    reason: "added during the survey",
-  }
+  problem = Problem { path: "/here/w/story/deep/hero.new", reason: "added during the survey" }
+  expect changes.second_look(
+    [],
+    ignore.nothing,
+    kept.starts,
+    kept.snapshots,
+  ) fails ChangeError.kept_changed(problem)
 }

@@ -4,12 +4,12 @@ import io
 import settings
 import system
 import ./budget { Budget, judge }
+import ./changes { ChangeError }
 import ./cuts
 import ./findings { leads_to_problem }
 import ./fresh_count { bytes_at }
 import ./ignore { Patterns }
 import ./keep { CantKeep }
-import ./listing { Doubt, Replaced }
 import ./neighborhood { Neighborhood, Radius, Shape }
 import ./report
 import ./scan { Scan, ScanError }
@@ -100,8 +100,8 @@ fn run(options: Options) -> u8 {
     return report_error(2, match e {
       io.Error(error) => error.unquoted()
       CantKeep(kept) => "--keep {kept.path}: {kept.reason}"
-      Replaced(file) => "{file.path}: changed during the survey"
-      Doubt(doubt) => "{doubt.path}: {doubt.reason}"
+      ChangeError(:replaced(path)) => "{path}: changed during the survey"
+      ChangeError(:kept_changed(problem)) => "{problem.path}: {problem.reason}"
       OffTheMap(square) => "{square.name}: a coordinate has to fit in 32 bits"
       ScanError(:no_squares) => "{options.world.text()}: no folder is named as a square, like 3_-4"
       ScanError(:same_square(first, second)) => "{first} and {second} name the same square"

@@ -1,6 +1,7 @@
 // Reads a world from its folder. Each folder is listed once, however many squares link to it.
 import cores
 import io
+import ./changes { Snapshot }
 import ./disk { Entry, Identity, Target }
 import ./findings {
   Depth, Findings, Place, Sighting, are_the_files, leads_to, leads_within, sees_file, sees_folder,
@@ -9,7 +10,6 @@ import ./findings {
 import ./fresh_count { lists }
 import ./ignore { Patterns }
 import ./keep
-import ./listing { Listing, Replaced }
 import ./reach { has_path, longer_path, spreads }
 import ./world { Asset, Folder, Problem, Spot, Square, World }
 
@@ -28,23 +28,7 @@ pub data Scan {
   findings: ProofOnly<Findings>,
 }
 
-pub fn scan(top: Path, kept_paths: [Text] = [], ignored: Patterns = Patterns.new([])) -> Scan {
-  claim if succeeds {
-    result.findings.match_world(result.world) and result.findings.are_complete(result.world)
-  }
-
-  claim if succeeds { sees_no_ignored_file(result.findings.sightings, ignored) }
-
-  root = io.real_path(top)
-  top_names = disk.names_in(root)
-  kept = keep.find(root, kept_paths)
-  scanned = scan_names(root, top_names, kept.files, ignored)
-  kept.confirm()
-  scanned
-}
-
-// `top_names` are those in the world's folder, whose real path is `root`.
-fn scan_names(root: Str, top_names: [Text], kept_files: Set<Identity>, ignored: Patterns) -> Scan {
+pub fn scan(top: Path, kept_paths: [Text] = [], ignored: Patterns = ignore.nothing) -> Scan {
   claim if succeeds {
     result.findings.match_world(result.world) and result.findings.are_complete(result.world)
   }
@@ -53,16 +37,20 @@ fn scan_names(root: Str, top_names: [Text], kept_files: Set<Identity>, ignored: 
 
   // An asset is kept if it's one of the kept files, under whatever name it was found.
   claim if succeeds {
-    every asset, file in result.findings.files {
-      if kept_files.has(file) { result.kept.has(asset) }
+    any keep.find(_, _) returned found {
+      every asset, file in result.findings.files {
+        if found.files.has(file) { result.kept.has(asset) }
+      }
     }
   }
 
   // Every name of a square gets one, and no spot has two.
   claim if succeeds {
-    every name in top_names {
-      if world.parse_spot(name) returns some(spot) {
-        any square in result.world.squares { square.spot == spot }
+    any Catalog.add_squares(_, names) returned _ {
+      every name in names {
+        if world.parse_spot(name) returns some(spot) {
+          any square in result.world.squares { square.spot == spot }
+        }
       }
     }
   }
@@ -73,38 +61,32 @@ fn scan_names(root: Str, top_names: [Text], kept_files: Set<Identity>, ignored: 
     }
   }
 
-  var catalog = Catalog { root, ignored }, names = Map<Spot, Text>(), homes = List<(Spot, Size)>()
-  var other_folders = List<Text>(), misplaced_files = List<(Identity, Entry)>()
-  for done, name in top_names {
-    invariant every spot: Spot { catalog.places.has(:square(spot)) == names.has(spot) }
-    invariant every earlier in top_names[..done] {
-      if world.parse_spot(earlier) returns some(spot) {
-        any home in homes { home.0 == spot }
-      }
-    }
+  root = io.real_path(top)
+  top_names = disk.names_in(root)
+  var kept = keep.find(root, kept_paths), catalog = Catalog { root, ignored }
+  top_level = catalog.add_squares(top_names)
 
-    entry = disk.look_up(disk.join(root, name))
-    spot = world.parse_spot(name) else {
-      if entry.target is :folder(_) { other_folders.push(name) }
-      continue
-    }
+  // Deleting one of these with all its names would take a square off the map.
+  kept.add_files(top_level.square_files)
 
-    if names.get(spot) is some(first) { fail ScanError.same_square(first, name) }
-    names[spot] = name
-    homes.push((spot, catalog.add_square(spot, entry)))
-
-    // Deleting this file with all its names would take the square off the map.
-    if entry.target is :file(identity, _) { misplaced_files.push((identity, entry)) }
-  }
-
-  if homes.is_empty() { fail ScanError.no_squares }
   catalog.list_all()
-  catalog.look_again()
-  for (_, entry) in misplaced_files { listing.confirm(entry) }
+  catalog.add_changes(changes.second_look(catalog.snapshots, ignored, kept.starts, kept.snapshots))
 
-  kept = catalog.assets_among(kept_files.keys() + misplaced_files.map(file => file.0))
   spec findings = catalog.findings()
-  Scan { world: catalog.into_world(homes), other_folders, kept, findings: proof_only(findings) }
+  kept_assets = catalog.assets_among(kept.files.keys())
+  Scan {
+    world: catalog.into_world(top_level.homes),
+    other_folders: top_level.other_folders,
+    kept: kept_assets,
+    findings: proof_only(findings),
+  }
+}
+
+// What the names in the world's own folder turned out to be.
+data TopLevel {
+  homes: List<(Spot, Size)> = [],  // each square's spot and folder
+  square_files: List<Entry> = [],  // the files that are named as squares
+  other_folders: List<Text> = [],
 }
 
 // A folder that has been found, and is still to be listed.
@@ -120,13 +102,53 @@ type Catalog {
   asset_indexes: Map<Identity, Size> = Map(),
   folder_indexes: Map<Identity, Size> = Map(),
   unlisted: List<Unlisted> = [],
-  listings: List<(Size, Listing)> = [],  // with each one's folder
+  snapshots: List<Snapshot> = [],  // for the second look
 
   // These are only for claims.
   listed: ProofOnly<List<Place>> = proof_only([]),
   sightings: ProofOnly<List<Sighting>> = proof_only([]),
   files: ProofOnly<List<Identity>> = proof_only([]),  // by asset
   places: ProofOnly<List<Place>> = proof_only([]),    // by folder
+}
+
+// Adds a square for each of the names in the world's folder that reads as one.
+fn Catalog.add_squares(edit self, top_names: [Text]) -> TopLevel {
+  proved require @is_in_step(), @places.is_empty()
+  claim if succeeds {
+    @is_in_step() and @has_queued_the_rest([]) and @has_homes(result.homes)
+  }
+
+  claim if succeeds {
+    every name in top_names {
+      if world.parse_spot(name) returns some(spot) {
+        any home in result.homes { home.0 == spot }
+      }
+    }
+  }
+
+  var found = TopLevel {}, names = Map<Spot, Text>()
+  for done, name in top_names {
+    invariant every spot: Spot { @places.has(:square(spot)) == names.has(spot) }
+    invariant every earlier in top_names[..done] {
+      if world.parse_spot(earlier) returns some(spot) {
+        any home in found.homes { home.0 == spot }
+      }
+    }
+
+    entry = disk.look_up(disk.join(@root, name))
+    spot = world.parse_spot(name) else {
+      if entry.target is :folder(_) { found.other_folders.push(name) }
+      continue
+    }
+
+    if names.get(spot) is some(first) { fail ScanError.same_square(first, name) }
+    names[spot] = name
+    found.homes.push((spot, @add_square(spot, entry)))
+    if entry.target is :file(_, _) { found.square_files.push(entry) }
+  }
+
+  if found.homes.is_empty() { fail ScanError.no_squares }
+  found
 }
 
 // Returns the index of a folder that holds just the square's entry. That way a square can be a
@@ -183,32 +205,25 @@ fn Catalog.list_batch(edit self, batch: [Unlisted]) {
   claim every folder in batch { @listed.has(@places[folder.index]) }
 
   ignored = @ignored
-  found = cores.map(batch, folder => listing.read(folder.path, folder.identity, ignored))
-  for i, (entries, remembered) in take found {
-    @add_listing(batch[i].index, entries)
-    if take remembered is some(first_look) { @listings.push((batch[i].index, first_look)) }
+  found = cores.map(batch, folder => changes.first_look(folder.path, folder.identity, ignored))
+  for i, (entries, snapshot) in take found {
+    @add_entries(batch[i].index, entries)
+    if take snapshot is some(taken) { @snapshots.push(taken) }
   }
 }
 
-// Fails if a file has been replaced since it was found. Any other change to a folder's files is a
-// problem in that folder.
-fn Catalog.look_again(edit self) {
+// Files each of the second look's problems under its folder.
+fn Catalog.add_changes(edit self, problems: [(Identity, Problem)]) {
   proved require @is_in_step()
-  claim if succeeds {
-    @is_in_step() and @extends(old self) and @places == old @places
-  }
+  claim @is_in_step() and @extends(old self) and @places == old @places
 
-  listings = replace(edit @listings, [])
-  ignored = @ignored
-  for batch in listings.chunks(folders_per_batch) {
-    found = cores.map(batch, ((_, first_look)) => first_look.look_again(ignored))
-    for i, doubts in found {
-      for doubt in doubts { @add_problem(batch[i].0, doubt.path, doubt.reason) }
-    }
+  for (folder, problem) in problems {
+    index = @folder_indexes.get(folder) else panic("a snapshot is of a folder that was found")
+    @add_problem(index, problem.path, problem.reason)
   }
 }
 
-fn Catalog.add_listing(edit self, folder: Size, entries: [Entry]) {
+fn Catalog.add_entries(edit self, folder: Size, entries: [Entry]) {
   proved require @is_in_step(), folder < @places.size, @places[folder] is :folder(_)
   claim @is_in_step() and @extends(old self) and @queues_new_folders(old self)
   claim @listed == old @listed + [@places[folder]]

@@ -12,7 +12,6 @@ spec fn Catalog.is_in_step(self) -> Bool {
     and holds_folders(@subfolders, @places, @sightings)
     and holds_problems(@folders, @places, @sightings)
     and are_folders(@unlisted, @places)
-    and every each in @listings { each.0 < @places.size }
     and sees_no_ignored_file(@sightings, @ignored)
 }
 
