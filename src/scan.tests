@@ -207,7 +207,7 @@ fn ending(slots: [Filling; 12], slot: Slot, links_followed: Int = 0) -> Ending {
 }
 
 // Returns the total length of the files below a folder, and how many names can't be measured.
-fn count_by_hand(slots: [Filling; 12], start: FolderNumber, ignored: [Slot] = []) -> (Int, Int) {
+fn count_by_hand(slots: [Filling; 12], start: FolderNumber, ignored: [Slot]) -> (Int, Int) {
   var folders = Set.of([Int(start)]), files = Set<Int>(), problems = Set<Int>()
   for _ in sample_folders {
     if folders.has(0) { _ = folders.add(3) }  // 0_0 holds sub.
@@ -225,20 +225,10 @@ fn count_by_hand(slots: [Filling; 12], start: FolderNumber, ignored: [Slot] = []
   (files.keys().sum(file => 1 << file), problems.size)
 }
 
-test "each square reaches what a count by hand does, whatever the links" (slots: [Filling; 12]) {
-  make_sample(slots)
-  found = scan("w").world
-  expect found.squares.map(square => square.spot.name()) == ["0_0", "0_1", "1_0"]
-  for i in 0..3 {
-    square = found.squares[i]
-    problem_count = folders_of(found, square).sum(folder => found.folders[folder].problems.size)
-    expect (length_of(found, assets_in(found, [square])), problem_count) == count_by_hand(slots, i)
-  }
-}
-
-test "ignoring names leaves what a count by hand does" (slots: [Filling; 12], ignored: List<Slot>) {
+fn expect_count_by_hand(slots: [Filling; 12], ignored: [Slot]) {
   make_sample(slots)
   found = scan("w", ignored: Patterns.new(ignored.map(slot => "n*e{slot}"))).world
+  expect found.squares.map(square => square.spot.name()) == ["0_0", "0_1", "1_0"]
   for i in 0..3 {
     square = found.squares[i]
     problem_count = folders_of(found, square).sum(folder => found.folders[folder].problems.size)
@@ -248,6 +238,14 @@ test "ignoring names leaves what a count by hand does" (slots: [Filling; 12], ig
 
   // The heading counts every asset, so none may be left that no square loads.
   expect assets_in(found, found.squares).size == found.assets.size
+}
+
+test "each square reaches what a count by hand does, whatever the links" (slots: [Filling; 12]) {
+  expect_count_by_hand(slots, [])
+}
+
+test "ignoring names leaves what a count by hand does" (slots: [Filling; 12], ignored: List<Slot>) {
+  expect_count_by_hand(slots, ignored)
 }
 
 test "a link that's repointed during the survey doesn't give one folder another's files" {

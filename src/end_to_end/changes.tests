@@ -6,12 +6,41 @@ import server/scenarios { CommandResult, run_command }
 import ../main { section, with_world }
 import ../trees { finish_saving, make_tree, save, start_saving }
 
-// Runs the command, and makes the change just before one of its file operations. Also returns
-// whether the command got that far.
-fn run_with_change(command: Str, operation: Int, change: concurrent fn()) -> (CommandResult, Bool) {
-  (result, changed) =
-    sim.pause_at_file_operation(operation, 1m, () => run_command(command), _ => change())
-  (result, changed is not none)
+// Runs the command again and again on a new machine, and makes the change just before its first
+// file operation, then its second, and so on. `check` gets each of those results. Returns that of
+// the last run, which ended before the change could be made.
+fn change_at_every_moment(
+  command: Str,
+  set_up: fn(),
+  change: concurrent fn(),
+  check: fn(CommandResult),
+) -> CommandResult {
+  var operation = 0, undisturbed: CommandResult? = none
+  loop {
+    operation += 1
+    with_world([], () => {
+      set_up()
+      (result, changed) =
+        sim.pause_at_file_operation(operation, 1m, () => run_command(command), _ => change())
+      if changed is none { undisturbed = result } else { check(result) }
+    })
+
+    if undisturbed is some(result) {
+      expect operation > 1
+      return result
+    }
+  }
+}
+
+// Runs the command once, on a new machine.
+fn result_of(command: Str, set_up: fn()) -> CommandResult {
+  var result = CommandResult {}
+  with_world([], () => {
+    set_up()
+    result = run_command(command)
+  })
+
+  result
 }
 
 fn warns_of_change(result: CommandResult) -> Bool {
@@ -57,18 +86,13 @@ const worlds_being_published: List<Str> = [
 
 test "switching two folders at any moment can't pass a world that's over budget" with scenarios {
   update = each(Update.all)
-  operation = each(1..=70)
-  with_world(worlds_being_published, () => {
-    (result, published) = sim.pause_at_file_operation(
-      operation,
-      1s,
-      () => run_command("w -r 0 -b 10"),
-      _ => publish(update),
-    )
-
-    expect result.exit_code == 1
-    if operation == 70 { expect published is none }  // So no moment was left out.
-  })
+  undisturbed = change_at_every_moment(
+    "w -r 0 -b 10",
+    () => make_tree(worlds_being_published),
+    () => publish(update),
+    result => { expect result.exit_code == 1 },
+  )
+  expect undisturbed.exit_code == 1
 }
 
 // Saves the files at each moment of the command in turn, and then holds it up for `stall`.
@@ -79,19 +103,19 @@ fn expect_saves_fool_nobody(
   expected_line: Str,
   stall: Duration = 0s,
 ) {
-  operation = each(1..=80)
-  with_world(tree, () => {
-    right = run_command(command)
-    expect right.stdout.contains(expected_line) and not warns_of_change(right)
+  right = result_of(command, () => make_tree(tree))
+  expect right.stdout.contains(expected_line) and not warns_of_change(right)
 
-    (result, was_in_time) = run_with_change(command, operation, () => {
+  undisturbed = change_at_every_moment(
+    command,
+    () => make_tree(tree),
+    () => {
       for path in saved { save(path) }
       scenarios.wait(stall)
-    })
-
-    expect result == right or (was_in_time and warns_of_change(result))
-    if operation == 80 { expect not was_in_time }  // So no moment was left out.
-  })
+    },
+    result => { expect result == right or warns_of_change(result) },
+  )
+  expect undisturbed == right
 }
 
 test "two assets that are saved during the survey don't count as one" with scenarios {
@@ -162,8 +186,12 @@ type Timing = whole | only_the_copy | only_the_rename
 
 fn BusyWorld.path(self, asset: Int) -> Text { "/here/{busy_folders[@homes[asset]]}/asset{asset}" }
 
-fn BusyWorld.make_afresh(self) {
-  io.remove_tree("w", durable: false)
+fn BusyWorld.saved_paths(self) -> List<Text> {
+  List.filled_by(3, i => @path((@first_saved + i) % 3))
+}
+
+// Makes the world as it is when the survey starts.
+fn BusyWorld.make(self) {
   for asset in 0..3 { make_tree(["{@path(asset)} {100 << asset}"]) }
   for i, link in @links {
     target = match link {
@@ -174,40 +202,40 @@ fn BusyWorld.make_afresh(self) {
 
     make_tree(["{busy_folders[i]}/link {target}"])
   }
+
+  if @timing == :only_the_rename {
+    for path in @saved_paths() { start_saving(path) }
+  }
+
+  if @is_old { scenarios.wait(1m) }
+}
+
+// Does the part of each save that happens during the survey.
+fn BusyWorld.save_all(self) {
+  for path in @saved_paths() {
+    if @timing != :only_the_rename { start_saving(path) }
+    if @timing != :only_the_copy { finish_saving(path) }
+  }
 }
 
 // Saves every asset, at each moment of the command in turn. Unless it warns, the report has to be
 // the one on the world before the saves, or the one after.
 fn expect_report_or_warning(world: BusyWorld, command: Str) {
-  timing = world.timing
-  paths = List.filled_by(3, i => world.path((world.first_saved + i) % 3))
-  with_world([], () => {
-    var reports = List<CommandResult>(), operation = 1
-    loop {
-      world.make_afresh()
-      if timing == :only_the_rename {
-        for path in paths { start_saving(path) }
-      }
-
-      if world.is_old { scenarios.wait(1m) }
-      if operation == 1 { reports.push(run_command(command)) }
-      (result, was_in_time) = run_with_change(command, operation, () => {
-        for path in paths {
-          if timing != :only_the_rename { start_saving(path) }
-          if timing != :only_the_copy { finish_saving(path) }
-        }
-      })
-
-      if operation == 1 { reports.push(run_command(command)) }
-      if not was_in_time {
-        expect result == reports[0] and not warns_of_change(result)
-        return
-      }
-
-      expect reports.has(result) or warns_of_change(result)
-      operation += 1
-    }
+  before = result_of(command, () => world.make())
+  after = result_of(command, () => {
+    world.make()
+    world.save_all()
   })
+
+  undisturbed = change_at_every_moment(
+    command,
+    () => world.make(),
+    () => world.save_all(),
+    result => {
+      expect result == before or result == after or warns_of_change(result)
+    },
+  )
+  expect undisturbed == before and not warns_of_change(undisturbed)
 }
 
 test "no save gives a wrong report without a warning" (world: BusyWorld) with scenarios {

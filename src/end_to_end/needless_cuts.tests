@@ -2,11 +2,14 @@
 import server/scenarios
 import ../main { areas_section, with_world }
 
+// At radius 1 and with the gate kept, the yard is picked for 1_0 and then the bridge for 3_0. The
+// bridge alone is enough for both.
+const bridge_street: List<Str> = [
+  "w/0_0/yard 30", "w/1_0/field 0", "w/2_0/bridge 80", "w/3_0/field 0", "w/4_0/gate 25",
+]
+
 test "a cut is dropped if a later one is enough" with scenarios {
-  tree: List<Str> = [
-    "w/0_0/yard 30", "w/1_0/field 0", "w/2_0/bridge 80", "w/3_0/field 0", "w/4_0/gate 25",
-  ]
-  with_world(tree, () => {
+  with_world(bridge_street, () => {
     expect areas_section("-r 1 -b 100 --top 2", "--cuts 5 --keep 4_0") == """
       Areas over budget: 2
         1_0: heaviest 1_0, 110 B
@@ -20,10 +23,7 @@ test "a cut is dropped if a later one is enough" with scenarios {
 }
 
 test "a cut stays if only an unlisted area's cut would make it needless" with scenarios {
-  tree: List<Str> = [
-    "w/0_0/yard 30", "w/1_0/field 0", "w/2_0/bridge 80", "w/3_0/field 0", "w/4_0/gate 25",
-  ]
-  with_world(tree, () => {
+  with_world(bridge_street, () => {
     expect areas_section("-r 1 -b 100 --top 1", "--cuts 5 --keep 4_0") == """
       Areas over budget: 2
         1_0: heaviest 1_0, 110 B
@@ -98,11 +98,7 @@ test "an area may be left over budget with fewer than N cuts" with scenarios {
 }
 
 test "a cut stays if a spot that loads it is over budget anyway" with scenarios {
-  tree: List<Str> = [
-    "w/-2_0/palace 120", "w/-1_0/field 0", "w/0_0/yard 30", "w/1_0/field 0", "w/2_0/bridge 80",
-    "w/3_0/field 0", "w/4_0/gate 25",
-  ]
-  with_world(tree, () => {
+  with_world(bridge_street + ["w/-2_0/palace 120", "w/-1_0/field 0"], () => {
     expect areas_section("-r 1 -b 100 --top 3", "--cuts 5 --keep -2_0 --keep 4_0") == """
       Areas over budget: 3
         -2_0, -1_0: heaviest -1_0, 150 B
@@ -120,11 +116,7 @@ test "a cut stays if a spot that loads it is over budget anyway" with scenarios 
 }
 
 test "a spot that's only unverified needs no cut" with scenarios {
-  tree: List<Str> = [
-    "w/0_0/yard 30", "w/1_0/field 0", "w/2_0/bridge 80", "w/3_0/field 0", "w/4_0/gate 25",
-    "w/0_0/yard.psd 90", "w/0_1 0",
-  ]
-  with_world(tree, () => {
+  with_world(bridge_street + ["w/0_0/yard.psd 90", "w/0_1 0"], () => {
     expect areas_section("-r 1 -b 100 --top 2 --ignore '*.psd'", "--cuts 5 --keep 4_0") == """
       Areas over budget: 2
         1_0: heaviest 1_0, 110 B
