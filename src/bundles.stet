@@ -6,7 +6,7 @@ import ./fresh_count {
 }
 import ./groups { Groups, distinct_sorted, groups_of }
 import ./neighborhood { Neighborhood }
-import ./reach { has_link, has_path, invert }
+import ./reach { all_lead_forward, has_link, has_path, invert }
 import ./world { Asset, Folder, Length, Spot, Square, World }
 
 part proofs/bundles
@@ -28,7 +28,7 @@ pub spec fn Bundled.stands_for(self, original: World) -> Bool {
 }
 
 pub fn bundle(world: World) -> Bundled {
-  claim result.stands_for(world)
+  claim result.stands_for(world) and all_lead_forward(result.world.subfolders)
 
   found = groups.find(world)
   bundles = bundle_assets(world, found.of_folder)

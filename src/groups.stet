@@ -4,13 +4,13 @@
 // it. It's loaded just when one of those is. So a folder with one source joins that group, and
 // folders with the same sources share a new one.
 import ./fresh_count { lists }
-import ./reach { has_link, has_path, invert, last_step }
+import ./reach { all_lead_forward, has_link, has_path, invert, last_step }
 import ./untangled { Untangled, untangle }
 import ./world { World }
 
 part proofs/groups
 
-// The first groups are the squares' own, in the world's order.
+// The first groups are the squares' own, in the world's order. The others come after their sources.
 pub data Groups { of_folder: List<Size>, links: List<List<Size>> }
 
 // A square's group leads to a folder's just if the square leads to the folder.
@@ -26,7 +26,7 @@ pub spec fn Groups.stand_for(self, world: World) -> Bool {
 }
 
 pub fn find(world: World) -> Groups {
-  claim result.stand_for(world)
+  claim result.stand_for(world) and all_lead_forward(result.links)
 
   untangled = untangle(world.subfolders)
   starts = world.squares.map(square => untangled.heads[square.folder])
@@ -47,6 +47,7 @@ fn group(folders: Untangled, starts: [Size]) -> Groups {
   proved require folders.has_no_cycle(), every start in starts { start < folders.links.size }
   claim result.of_folder.size == folders.links.size and starts.size <= result.links.size
   claim every group in result.of_folder { group < result.links.size }
+  claim all_lead_forward(result.links)
   claim every i, start in starts {
     every folder, group in result.of_folder {
       has_path(result.links, i, group) == has_path(folders.links, start, folder)
@@ -91,6 +92,7 @@ fn group(folders: Untangled, starts: [Size]) -> Groups {
   }
 
   links = invert(sources.of_group, sources.of_group.size)
+  proof sources_come_first(sources, starts.size, links)
   prove every i, start in starts {
     every folder, group in of_folder {
       has_path(links, i, group) == has_path(folders.links, start, folder)

@@ -8,6 +8,13 @@ pub spec fn has_link(links: [List<Size>], parent: Int, child: Int) -> Bool {
   0 <= parent < links.size and lists(links[parent], child)
 }
 
+// Every link leads to a later folder, so there's no cycle.
+pub spec fn all_lead_forward(links: [List<Size>]) -> Bool {
+  every parent, children in links {
+    every child in children { parent < child < links.size }
+  }
+}
+
 // Whether following at most `steps` links leads from `start` to `end`.
 pub spec fn has_path_within(links: [List<Size>], start: Int, end: Int, steps: Int) -> Bool {
   decreases steps

@@ -3,6 +3,7 @@ import ./bundles { Bundled }
 import ./fresh_count { asset_length, bytes_at, is_needed, lists, new_bytes, problem_at }
 import ./lines { Axis, Stop, is_due, is_in_order, is_line, is_route, visits }
 import ./neighborhood { Neighborhood }
+import ./reach { all_lead_forward }
 import ./window { Window, holds_asset }
 import ./world { Spot, World }
 
@@ -88,6 +89,7 @@ pub fn Survey.by_square(self, world: World) -> List<Reading> {
 }
 
 fn sweep(world: World, neighborhood: Neighborhood, axis: Axis) -> Survey {
+  proved require all_lead_forward(world.subfolders)
   claim result.is_exact(world, neighborhood) and result.joins_all(world, axis)
   claim result.readings.size == world.squares.size
   claim every square in world.squares { result.has_reading(square.spot) }

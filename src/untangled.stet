@@ -1,5 +1,5 @@
 // The links between folders, rearranged so that they have no cycles but still lead to the same
-// folders. Folders in a cycle would count as each other's users, and so would never be unloaded.
+// folders. src/groups.stet needs that, to place each folder after all those that link to it.
 //
 // Folders that all lead to each other form a group, and one of them is its head. A link into a
 // group goes to its head, and the head has a link to each of the others.

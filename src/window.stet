@@ -3,9 +3,11 @@
 // A loaded square is counted as a user of its folder, and a folder in use as a user of its
 // subfolders and its assets. So a shared folder, with all that's below it, only costs time when its
 // first user comes or its last one goes.
+//
+// Folders in a cycle would count as each other's users, and so would never be unloaded. So the
+// world has to be one whose links all lead forward, as a bundled one's do.
 import ./fresh_count { asset_length, lists, reaches_asset, reaches_problem }
-import ./reach { has_path, joined_path, spreads }
-import ./untangled { Untangled, untangle }
+import ./reach { all_lead_forward, has_path, longer_path, spreads }
 import ./world { Folder, Square, World }
 
 part proofs/window
@@ -58,7 +60,6 @@ fn Contents.set_loaded(edit self, world: World, index: Size, is_loaded: Bool) {
 pub type Window {
   pub readonly is_loaded: List<Bool>,  // by square
   users: List<Int>,                    // by folder
-  untangled: Untangled,
   contents: Contents,
 }
 
@@ -91,12 +92,12 @@ pub spec fn bytes_held(world: World, loaded: [Bool]) -> Int {
 }
 
 pub fn Window.new(world: World) -> Window {
+  proved require all_lead_forward(world.subfolders)
   claim result.is_in_step(world) and result.is_empty(world)
 
   Window {
     is_loaded: List.filled(world.squares.size, false),
     users: List.filled(world.folders.size, 0),
-    untangled: untangle(world.subfolders),
     contents: Contents {
       is_loaded: List.filled(world.folders.size, false),
       users: List.filled(world.assets.size, 0),
@@ -138,16 +139,16 @@ fn Window.set_square_loaded(
 
   if @is_loaded[index] == is_loaded { return }
 
-  head = @untangled.heads[world.squares[index].folder]
-  @users[head] += if is_loaded { 1 } else { -1 }
-  pending.push(head)
+  folder = world.squares[index].folder
+  @users[folder] += if is_loaded { 1 } else { -1 }
+  pending.push(folder)
 
-  spec heads = head_lists(world, @untangled.heads)
+  spec starts = start_lists(world)
   prove every i in 0..@users.size {
-    users_of(heads, @is_loaded.with_item_at(index, is_loaded), i, @is_loaded.size)
-      == users_of(heads, @is_loaded, i, @is_loaded.size) + signed(is_loaded, Int(i == head))
+    users_of(starts, @is_loaded.with_item_at(index, is_loaded), i, @is_loaded.size)
+      == users_of(starts, @is_loaded, i, @is_loaded.size) + signed(is_loaded, Int(i == folder))
   } by {
-    users_after_flip(heads, @is_loaded, index, i, @is_loaded.size)
+    users_after_flip(starts, @is_loaded, index, i, @is_loaded.size)
   }
 
   @is_loaded[index] = is_loaded
@@ -161,7 +162,7 @@ fn Window.settle(edit self, world: World, folder: Size, edit pending: List<Size>
   is_used = @users[folder] > 0
   if @contents.is_loaded[folder] == is_used { return }
 
-  children = @untangled.links[folder]
+  children = world.subfolders[folder]
   for at, child in children {
     invariant @users.size == old @users.size and every i in 0..@users.size {
       @users[i] == (old @users)[i] + signed(is_used, mentions(children[..at], i))
@@ -172,7 +173,7 @@ fn Window.settle(edit self, world: World, folder: Size, edit pending: List<Size>
 
   pending.extend(children)
 
-  spec (links, before) = (@untangled.links, @contents.is_loaded)
+  spec (links, before) = (world.subfolders, @contents.is_loaded)
   prove every i in 0..@users.size {
     users_of(links, before.with_item_at(folder, is_used), i, links.size)
       == users_of(links, before, i, links.size) + signed(is_used, mentions(children, i))

@@ -1,3 +1,4 @@
+import ./bundles
 import ./samples { Sample, assets_in, has_problem, length_of }
 import ./world { Asset, Spot, Square }
 
@@ -5,10 +6,11 @@ test "the running total is a fresh count" (sample: Sample, steps: List<(u8, Bool
   world = sample.world()
   if world.squares.is_empty() { return }
 
-  var window = Window.new(world), loaded = Map<Int, Square>()
+  bundled = bundles.bundle(world).world
+  var window = Window.new(bundled), loaded = Map<Int, Square>()
   for (choice, is_loaded) in steps {
     index = Int(choice) % world.squares.size
-    window.set_all_loaded(world, [index], is_loaded)
+    window.set_all_loaded(bundled, [index], is_loaded)
     if is_loaded { loaded[index] = world.squares[index] } else { _ = loaded.swap_remove(index) }
 
     expect window.bytes() == length_of(world, assets_in(world, loaded.values()))

@@ -1,13 +1,33 @@
 // Why the groups have the same paths as the folders.
 part of groups
 
-// The squares' groups have no sources, and the map finds the others by theirs.
+// The squares' groups have no sources. The others come after theirs, and the map finds them by
+// those.
 spec fn Sources.is_in_step(self, square_count: Int) -> Bool {
   square_count <= @of_group.size
     and every i in 0..square_count { @of_group[i].size == 0 }
+    and every group, sources in @of_group {
+      every source in sources { source < group }
+    }
     and every key, group in @groups {
       square_count <= group < @of_group.size and @of_group[group] == key
     }
+}
+
+proof fn sources_come_first(sources: Sources, square_count: Int, links: [List<Size>]) {
+  require sources.is_in_step(square_count), links.size == sources.of_group.size
+  require every a: Int {
+    every b: Int { has_link(links, a, b) == has_link(sources.of_group, b, a) }
+  }
+
+  claim all_lead_forward(links)
+
+  prove every parent, children in links {
+    every child in children { parent < child < links.size }
+  } by {
+    prove has_link(links, parent, child)
+    prove has_link(sources.of_group, child, parent)
+  }
 }
 
 spec fn is_source(

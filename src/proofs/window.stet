@@ -48,18 +48,14 @@ spec fn asset_lists(world: World) -> [List<Size>] {
 }
 
 // For each square, the one folder that it's a user of.
-spec fn head_lists(world: World, heads: [Size]) -> [List<Size>] {
+spec fn start_lists(world: World) -> [List<Size>] {
   claim result.size == world.squares.size
-  claim every i, square in world.squares {
-    result[i] == if square.folder < heads.size { [heads[square.folder]] } else { [] }
-  }
+  claim every i, square in world.squares { result[i] == [square.folder] }
 
-  world.squares.map(square => head_list(square, heads))
+  world.squares.map(square => start_list(square))
 }
 
-spec fn head_list(square: Square, heads: [Size]) -> List<Size> {
-  if square.folder < heads.size { [heads[square.folder]] } else { [] }
-}
+spec fn start_list(square: Square) -> List<Size> { [square.folder] }
 
 spec fn length_if_used(world: World, users: [Int], asset: Int) -> Int {
   if 0 <= asset < users.size and users[asset] > 0 { asset_length(world, asset) } else { 0 }
@@ -107,7 +103,7 @@ spec fn Contents.is_in_step(self, world: World) -> Bool {
 
 // A folder's users are the loaded squares and the loaded folders that link to it.
 spec fn Window.has_counts(self, world: World) -> Bool {
-  @untangled.stands_for(world.subfolders)
+  all_lead_forward(world.subfolders)
     and @contents.is_in_step(world)
     and @is_loaded.size == world.squares.size
     and @users.size == @contents.is_loaded.size == world.folders.size == world.subfolders.size
@@ -116,8 +112,8 @@ spec fn Window.has_counts(self, world: World) -> Bool {
     }
     and every i in 0..@users.size {
       @users[i]
-        == users_of(head_lists(world, @untangled.heads), @is_loaded, i, @is_loaded.size)
-          + users_of(@untangled.links, @contents.is_loaded, i, @users.size)
+        == users_of(start_lists(world), @is_loaded, i, @is_loaded.size)
+          + users_of(world.subfolders, @contents.is_loaded, i, @users.size)
     }
 }
 
@@ -137,11 +133,11 @@ spec fn holds_folder(world: World, loaded: [Bool], folder: Int) -> Bool {
 // With no cycles, following a folder's users upward ends at a loaded square.
 proof fn Window.no_folder_is_extra(self, world: World, folder: Int) {
   require @is_in_step(world), 0 <= folder < @users.size, @contents.is_loaded[folder]
-  decreases @untangled.depths[folder]
+  decreases folder
   claim holds_folder(world, @is_loaded, folder)
 
   if range_list(0, @users.size)
-        .first_where(i => @contents.is_loaded[i] and lists(@untangled.links[i], folder))
+        .first_where(i => @contents.is_loaded[i] and lists(world.subfolders[i], folder))
       is some(parent) {
     @no_folder_is_extra(world, parent)
     prove every square in world.squares {
@@ -149,7 +145,7 @@ proof fn Window.no_folder_is_extra(self, world: World, folder: Int) {
         has_path(world.subfolders, square.folder, folder)
       }
     } by {
-      joined_path(world.subfolders, square.folder, parent, folder)
+      longer_path(world.subfolders, square.folder, parent, folder)
     }
   }
 }
@@ -159,14 +155,9 @@ proof fn Window.no_folder_is_missed(self, world: World, square: Int, folder: Int
   require has_path(world.subfolders, world.squares[square].folder, folder)
   claim 0 <= folder < @users.size and @contents.is_loaded[folder]
 
-  (heads, loaded) = (@untangled.heads, @contents.is_loaded)
+  loaded = @contents.is_loaded
   start = world.squares[square].folder
-  spreads(
-    world.subfolders,
-    i => 0 <= i < heads.size and heads[i] < loaded.size and loaded[heads[i]],
-    start,
-    folder,
-  )
+  spreads(world.subfolders, i => 0 <= i < loaded.size and loaded[i], start, folder)
 }
 
 proof fn Window.folders_in_use(self, world: World) {
