@@ -1,7 +1,8 @@
 // Every spot's total as assets are cut. Only these numbers change, and never the world.
 import ./fresh_count { asset_length, bytes_among, is_in, is_needed, problem_at, reaches_asset }
-import ./lines { Stop, is_route }
+import ./nearby
 import ./neighborhood { Neighborhood }
+import ./route { Stop, is_route }
 import ./survey { Reading, Survey }
 import ./users { Users }
 import ./world { Spot, World }
@@ -63,7 +64,7 @@ pub fn Ledger.new(world: World, neighborhood: Neighborhood, survey: Survey) -> L
     neighborhood,
     readings: survey.by_square(world),
     gone: Set(),
-    rows: lines.route(world, :rows),
+    rows: route.along(world, :rows),
     users: Users.new(world),
   }
 }
@@ -136,7 +137,7 @@ fn Ledger.spots_loading(
 
   claim are_spots_loading(result, world, @neighborhood, asset)
 
-  lines.squares_near_any(@rows, @neighborhood, squares, world)
+  nearby.squares_near_any(@rows, @neighborhood, squares, world)
 }
 
 fn Ledger.set_gone(edit self, world: World, asset: Size, spots: Set<Size>, is_gone: Bool) {

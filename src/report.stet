@@ -4,9 +4,9 @@ import ./areas { rank }
 import ./budget { Budget, Verdict, judge }
 import ./cuts { AreaPlan, Plan }
 import ./heat_map
-import ./lines as routes
 import ./neighborhood { Neighborhood }
 import ./patch
+import ./route
 import ./scan { Scan }
 import ./survey { Reading, Survey }
 import ./world { Problem, World }
@@ -72,7 +72,7 @@ fn heading(scan: Scan, request: Request) -> List<Text> {
 }
 
 fn heaviest_spots(world: World, survey: Survey, request: Request) -> List<Text> {
-  rows = routes.route(world, :rows)
+  rows = route.along(world, :rows)
   var lines = List<Text>()
   for reading in worst.spots(survey.readings, request.top) {
     total = exact_size(reading.bytes)
@@ -99,7 +99,7 @@ fn standing(reading: Reading, budget: Budget) -> Text {
 }
 
 fn worst_crossings(world: World, survey: Survey, request: Request) -> List<Text> {
-  rows = routes.route(world, :rows)
+  rows = route.along(world, :rows)
   var lines = List<Text>()
   for crossing in worst.crossings(survey.crossings, request.top) {
     border = "{crossing.origin.name()} -> {crossing.destination.name()}"

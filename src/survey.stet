@@ -1,9 +1,10 @@
 // Slides the neighborhood across the map, to measure every spot and every border crossing.
 import ./bundles { Bundled }
 import ./fresh_count { asset_length, bytes_at, is_needed, lists, new_bytes, problem_at }
-import ./lines { Axis, Stop, is_due, is_in_order, is_line, is_route, visits }
 import ./neighborhood { Neighborhood }
 import ./reach { all_lead_forward }
+import ./route { Axis, Stop, is_line, is_route }
+import ./walk { is_due }
 import ./window { Window, holds_asset }
 import ./world { Spot, World }
 
@@ -97,7 +98,7 @@ fn sweep(world: World, neighborhood: Neighborhood, axis: Axis) -> Survey {
     any square in world.squares { square.spot == reading.spot }
   }
 
-  stops = lines.route(world, axis)
+  stops = route.along(world, axis)
   var found = Survey {}, window = Window.new(world), loaded = List<Size>(), done = 0
   while done < stops.size {
     // The lines that have been walked are exact, and have every reading and crossing.
@@ -106,7 +107,7 @@ fn sweep(world: World, neighborhood: Neighborhood, axis: Axis) -> Survey {
       axis.across(stops[done - 1].spot) < axis.across(stops[done].spot)
     }
 
-    line = lines.first_line(stops[done..], axis)
+    line = route.first_line(stops[done..], axis)
     walked = walk_line(line, stops, axis, neighborhood, world, edit window, edit loaded)
     found.readings.extend(walked.readings)
     found.crossings.extend(walked.crossings)
@@ -134,7 +135,7 @@ fn walk_line(
   claim window.is_in_step(world) and holds_just(window, world, loaded)
   claim result.is_exact(world, neighborhood) and result.follows(line, line.size, axis)
 
-  steps = lines.plan_steps(line, stops, axis, neighborhood, world)
+  steps = walk.plan_steps(line, stops, axis, neighborhood, world)
 
   // The last line's squares go only after this one's have come, so that what they share stays.
   window.set_all_loaded(world, steps[0].entering, true)

@@ -1,8 +1,9 @@
 // Picks out the worst spots and crossings, and the assets that are responsible for them.
 import ./fresh_count { is_near, is_needed, lists }
-import ./lines { Stop, is_route }
+import ./nearby
 import ./neighborhood { Neighborhood }
 import ./reach { reachable }
+import ./route { Stop, is_route }
 import ./survey { Crossing, Reading }
 import ./world { Asset, Spot, World }
 
@@ -129,7 +130,7 @@ pub fn loaded_assets(
     result.has(asset) == is_needed(world, neighborhood, spot, asset)
   }
 
-  near = lines.squares_near(rows, neighborhood, spot, world)
+  near = nearby.squares_near(rows, neighborhood, spot, world)
   folders = reachable(world.subfolders, near.map(square => world.squares[square].folder))
   var assets = Set<Size>()
   for folder in folders {

@@ -9,7 +9,7 @@ test "the assets that are blamed add up to the total, longest first" (
 ) {
   world = sample.world()
   neighborhood = Neighborhood { radius, shape }
-  rows = lines.route(world, :rows)
+  rows = route.along(world, :rows)
   found = survey.survey(world, neighborhood)
   for reading in found.readings {
     lengths = assets_at(world, rows, neighborhood, reading.spot).map(i => world.assets[i].length)

@@ -16,7 +16,7 @@ test "the squares near any of several are those that load one of them" (
   others = Set.of(picks.map(pick => Size(Int(pick) % squares.size)))
   neighborhood = Neighborhood { radius, shape }
 
-  found = squares_near_any(route(world, :rows), neighborhood, others, world)
+  found = squares_near_any(route.along(world, :rows), neighborhood, others, world)
   for i, square in squares {
     loaded = squares_around(world, square.spot, neighborhood)
     expect found.has(i) == others.any(other => loaded.has(squares[other]))
