@@ -1,9 +1,9 @@
 // Slides the neighborhood across the map, to measure every spot and every border crossing.
 import ./bundles { Bundled }
-import ./fresh_count { asset_length, bytes_at, is_needed, lists, new_bytes, problem_at }
+import ./fresh_count { asset_length, bytes_at, is_needed, new_bytes, problem_at }
 import ./neighborhood { Neighborhood }
 import ./reach { all_lead_forward }
-import ./route { Axis, Stop, is_line, is_route }
+import ./route { Axis, Stop, is_route }
 import ./walk { is_due }
 import ./window { Window, holds_asset }
 import ./world { Spot, World }
@@ -99,76 +99,47 @@ fn sweep(world: World, neighborhood: Neighborhood, axis: Axis) -> Survey {
   }
 
   stops = route.along(world, axis)
-  var found = Survey {}, window = Window.new(world), loaded = List<Size>(), done = 0
-  while done < stops.size {
-    // The lines that have been walked are exact, and have every reading and crossing.
-    invariant found.is_exact(world, neighborhood) and found.follows(stops, done, axis)
-    invariant if 0 < done < stops.size {
-      axis.across(stops[done - 1].spot) < axis.across(stops[done].spot)
-    }
+  var found = Survey {}, window = Window.new(world), at = 0
+  while at < stops.size {
+    // The stops that have been walked are exact, and have every reading and crossing.
+    invariant found.is_exact(world, neighborhood) and found.follows(stops, at, axis)
+    invariant window.is_in_step(world)
+      and holds_stops(window, world, neighborhood, stops, at - 1, at - 1)
 
-    line = route.first_line(stops[done..], axis)
-    walked = walk_line(line, stops, axis, neighborhood, world, edit window, edit loaded)
-    found.readings.extend(walked.readings)
-    found.crossings.extend(walked.crossings)
-    done += line.size
+    spec first = at
+    for done, step in walk.plan_line(stops, at, axis, neighborhood, proof_only(world)) {
+      invariant at == first + done
+      invariant found.is_exact(world, neighborhood) and found.follows(stops, at, axis)
+      invariant window.is_in_step(world)
+        and holds_stops(window, world, neighborhood, stops, at - 1, at - 1)
+
+      // Loading comes first, so that for a moment the window holds both neighborhoods. What that
+      // has beyond either one is the cost of crossing from there.
+      window.set_all_loaded(world, step.entering, true)
+      combined = window.bytes()
+      proof two_neighborhoods(window, world, neighborhood, stops, at - 1, at)
+      proof two_neighborhoods(window, world, neighborhood, stops, at, at - 1)
+
+      window.set_all_loaded(world, step.leaving, false)
+      spot = stops[at].spot
+      here = Reading { spot, bytes: window.bytes(), is_incomplete: window.is_incomplete() }
+      proof one_neighborhood(window, world, neighborhood, stops, at)
+
+      found.add(here, combined, axis)
+      at += 1
+    }
   }
 
   proof nothing_is_missed(found, stops, world, axis)
   found
 }
 
-// `stops` is the whole route, of which `line` is a part. `loaded` has the window's squares.
-fn walk_line(
-  line: [Stop],
-  stops: [Stop],
-  axis: Axis,
-  neighborhood: Neighborhood,
-  world: World,
-  edit window: Window,
-  edit loaded: List<Size>,
-) -> Survey {
-  proved require line.size > 0,
-    is_route(stops, world, axis),
-    is_line(line, axis, axis.across(line[0].spot))
-  proved require window.is_in_step(world), holds_just(window, world, loaded)
-  claim window.is_in_step(world) and holds_just(window, world, loaded)
-  claim result.is_exact(world, neighborhood) and result.follows(line, line.size, axis)
-
-  steps = walk.plan_steps(line, stops, axis, neighborhood, world)
-
-  // The last line's squares go only after this one's have come, so that what they share stays.
-  window.set_all_loaded(world, steps[0].entering, true)
-  left_behind = loaded.filter(i => not neighborhood.covers(line[0].spot, world.squares[i].spot))
-  window.set_all_loaded(world, left_behind, false)
-
-  var found = Survey {}
-  for at, stop in line {
-    invariant window.is_in_step(world)
-      and holds_stops(window, world, neighborhood, line, max(at - 1, 0), max(at - 1, 0))
-    invariant found.is_exact(world, neighborhood) and found.follows(line, at, axis)
-
-    // Loading comes first, so that for a moment the window holds both neighborhoods. What that has
-    // beyond either one is the cost of crossing from there.
-    window.set_all_loaded(world, steps[at].entering, true)
-    combined = window.bytes()
-    proof two_neighborhoods(window, world, neighborhood, line, at - 1, at)
-    proof two_neighborhoods(window, world, neighborhood, line, at, at - 1)
-
-    window.set_all_loaded(world, steps[at].leaving, false)
-    here = Reading { spot: stop.spot, bytes: window.bytes(), is_incomplete: window.is_incomplete() }
-    proof one_neighborhood(window, world, neighborhood, line, at)
-
-    found.add(here, combined)
-  }
-
-  loaded = steps[line.size].leaving
-  found
-}
-
-// Adds a reading, and the crossings between it and the last one.
-fn Survey.add(edit self, here: Reading, combined: i128) {
-  if @readings.last() is some(last) and last.spot.borders(here.spot) {
+// Adds a reading, and the crossings between it and the last one on its line. Those from one line to
+// the next belong to the other sweep.
+fn Survey.add(edit self, here: Reading, combined: i128, axis: Axis) {
+  if @readings.last() is some(last)
+      and axis.across(last.spot) == axis.across(here.spot)
+      and last.spot.borders(here.spot) {
     @crossings.push(crossing(last, here, combined))
     @crossings.push(crossing(here, last, combined))
   }

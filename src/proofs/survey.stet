@@ -6,35 +6,30 @@ spec fn holds_stops(
   window: Window,
   world: World,
   neighborhood: Neighborhood,
-  line: [Stop],
+  stops: [Stop],
   a: Int,
   b: Int,
 ) -> Bool {
   window.is_loaded.size == world.squares.size and every i in 0..world.squares.size {
     window.is_loaded[i]
-      == (is_due(world, neighborhood, line, a, i) or is_due(world, neighborhood, line, b, i))
+      == (is_due(world, neighborhood, stops, a, i) or is_due(world, neighborhood, stops, b, i))
   }
-}
-
-spec fn holds_just(window: Window, world: World, squares: [Size]) -> Bool {
-  window.is_loaded.size == world.squares.size
-    and every i in 0..world.squares.size { window.is_loaded[i] == lists(squares, i) }
 }
 
 proof fn one_neighborhood(
   window: Window,
   world: World,
   neighborhood: Neighborhood,
-  line: [Stop],
+  stops: [Stop],
   at: Int,
 ) {
   require window.is_in_step(world),
-    0 <= at < line.size,
-    holds_stops(window, world, neighborhood, line, at, at)
-  claim window.bytes() == bytes_at(world, neighborhood, line[at].spot)
-  claim window.is_incomplete() == problem_at(world, neighborhood, line[at].spot)
+    0 <= at < stops.size,
+    holds_stops(window, world, neighborhood, stops, at, at)
+  claim window.bytes() == bytes_at(world, neighborhood, stops[at].spot)
+  claim window.is_incomplete() == problem_at(world, neighborhood, stops[at].spot)
 
-  spot = line[at].spot
+  spot = stops[at].spot
   window.is_exact(world)
   sum_same(
     range_list(0, world.assets.size),
@@ -55,19 +50,19 @@ proof fn two_neighborhoods(
   window: Window,
   world: World,
   neighborhood: Neighborhood,
-  line: [Stop],
+  stops: [Stop],
   a: Int,
   b: Int,
 ) {
-  require window.is_in_step(world), holds_stops(window, world, neighborhood, line, a, b)
-  claim if 0 <= a < line.size and 0 <= b < line.size {
-    window.bytes() - bytes_at(world, neighborhood, line[a].spot)
-      == new_bytes(world, neighborhood, line[a].spot, line[b].spot)
+  require window.is_in_step(world), holds_stops(window, world, neighborhood, stops, a, b)
+  claim if 0 <= a < stops.size and 0 <= b < stops.size {
+    window.bytes() - bytes_at(world, neighborhood, stops[a].spot)
+      == new_bytes(world, neighborhood, stops[a].spot, stops[b].spot)
   }
 
-  if 0 <= a < line.size and 0 <= b < line.size {
-    origin = line[a].spot
-    destination = line[b].spot
+  if 0 <= a < stops.size and 0 <= b < stops.size {
+    origin = stops[a].spot
+    destination = stops[b].spot
     window.is_exact(world)
     sums_add(
       range_list(0, world.assets.size),
