@@ -1,17 +1,17 @@
-// Groups the spots that are over budget into areas.
+// Joins the spots that are over budget into areas.
 import ./budget { Budget }
 import ./reach { empty_path, reachable, spreads }
 import ./survey { Reading }
 import ./world { Spot }
 
-// All the over-budget spots that are joined by shared sides. Each is an index into the readings.
-pub data Area { heaviest: Size, spots: List<Size> }
+// All the over-budget squares that are joined by shared sides. Each is an index into the readings.
+pub data Area { heaviest: Size, squares: List<Size> }
 
 // Returns every area, in order of its heaviest spot.
 pub fn find(readings: [Reading], budget: Budget) -> List<Area> {
   // The areas hold just the spots that are over budget.
   claim every i, reading in readings {
-    (reading.bytes > budget) == any area in result { area.spots.has(i) }
+    (reading.bytes > budget) == any area in result { area.squares.has(i) }
   }
 
   var over = List.filled_by(readings.size, i => Size(i)).filter(i => readings[i].bytes > budget)
@@ -22,27 +22,27 @@ pub fn find(readings: [Reading], budget: Budget) -> List<Area> {
   var areas = List<Area>(), placed = Set<Size>()
   for done, heaviest in over {
     invariant every i: Size {
-      placed.has(i) == any area in areas { area.spots.has(i) }
+      placed.has(i) == any area in areas { area.squares.has(i) }
     }
 
     invariant every area in areas {
-      every i in area.spots { over.has(i) }
+      every i in area.squares { over.has(i) }
     }
 
     invariant every i in over[..done] { placed.has(i) }
 
     if placed.has(heaviest) { continue }
 
-    spots = reachable(borders, [heaviest]).keys()
+    squares = reachable(borders, [heaviest]).keys()
     proof empty_path(borders, heaviest)
 
     // Borders only lead to spots that are over budget.
-    prove every i in spots { over.has(i) } by {
+    prove every i in squares { over.has(i) } by {
       spreads(borders, j => any each in over { each == j }, heaviest, i)
     }
 
-    placed.extend(spots)
-    areas.push(Area { heaviest, spots })
+    placed.extend(squares)
+    areas.push(Area { heaviest, squares })
   }
 
   areas

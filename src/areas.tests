@@ -12,7 +12,7 @@ fn letter(rows: [Str]) -> List<Text> {
 
   var map = rows.map(row => copy row.bytes)
   for n, area in find(readings, 4) {
-    for i in area.spots {
+    for i in area.squares {
       spot = readings[i].spot
       map[spot.y][spot.x] = (if i == area.heaviest { "ABCD" } else { "abcd" })[n]
     }
@@ -46,5 +46,5 @@ test "an area doesn't wrap around the edge of the map" {
     is_incomplete: false,
   })
 
-  expect find(readings, 0).map(area => area.spots) == [[0], [1]]
+  expect find(readings, 0).map(area => area.squares) == [[0], [1]]
 }

@@ -2,7 +2,8 @@
 // assets that the same groups hold become one bundle. So a shared pack is as quick to load as a
 // file.
 import ./fresh_count {
-  asset_length, bytes_at, is_needed, lists, new_bytes, problem_at, reaches_asset, reaches_problem,
+  asset_length, bytes_at, is_loaded_at, lists, new_bytes, problem_at, reaches_asset,
+  reaches_problem,
 }
 import ./groups { Groups, distinct_sorted, groups_of }
 import ./neighborhood { Neighborhood }
@@ -110,7 +111,7 @@ fn merged_folders(world: World, found: Groups, holders: [List<Size>]) -> List<Fo
   }
 
   claim every group, merged in result {
-    (merged.problems.size > 0) == holds_problem(world, found.of_folder, group)
+    (merged.problems.size > 0) == group_has_problem(world, found.of_folder, group)
   }
 
   var merged = invert(holders, found.links.size).map(assets => Folder { assets })

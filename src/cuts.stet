@@ -1,7 +1,7 @@
 // Plans which assets to cut, one area after another.
 import ./areas { Area, rank }
 import ./budget { Budget }
-import ./fresh_count { asset_length, bytes_among, bytes_at, is_in, is_needed, problem_at }
+import ./fresh_count { asset_length, bytes_among, bytes_at, is_in, is_loaded_at, problem_at }
 import ./ledger { Ledger, has_to_go, only_fills_room }
 import ./neighborhood { Neighborhood }
 import ./patch { Patch }
@@ -19,16 +19,16 @@ pub data Goal {
   kept: Set<Size> = Set(),
 }
 
-// `spot` is the one that it was picked for.
-pub data Cut { asset: Size, spot: Size, used_by: Patch }
+// `square` is the one that it was picked for.
+pub data Cut { asset: Size, square: Size, used_by: Patch }
 
 pub data AreaPlan {
   area: Area,
   cuts: List<Cut>,
-  hopeless: List<Size>,  // the spots whose kept assets alone are over budget
+  hopeless: List<Size>,  // the squares whose kept assets alone are over budget
 }
 
-// Spots are indexes into the world's squares, and so are the readings. `after` has every cut made.
+// The readings are by square, and `after` has every cut made.
 pub data Plan {
   area_count: Size,
   listed: List<AreaPlan>,
@@ -84,17 +84,18 @@ spec fn kept_bytes(world: World, goal: Goal, spot: Spot) -> Int {
   bytes_among(world, goal.neighborhood, spot, asset => is_in(goal.kept, asset))
 }
 
-// The area has all the cuts that it may, or else only its hopeless spots are still over budget.
+// The area has all the cuts that it may, or else only its hopeless squares are still over budget.
 spec fn AreaPlan.is_finished(self, readings: [Reading], goal: Goal) -> Bool {
   @cuts.size == goal.cuts
-    or (@cuts.size < goal.cuts and every i in @area.spots {
+    or (@cuts.size < goal.cuts and every i in @area.squares {
       @hopeless.has(i) or (i < readings.size and readings[i].bytes <= goal.budget)
     })
 }
 
 spec fn AreaPlan.knows_hopeless(self, world: World, goal: Goal) -> Bool {
   every i, square in world.squares {
-    @hopeless.has(i) == (@area.spots.has(i) and kept_bytes(world, goal, square.spot) > goal.budget)
+    @hopeless.has(i)
+      == (@area.squares.has(i) and kept_bytes(world, goal, square.spot) > goal.budget)
   }
 }
 
@@ -144,8 +145,8 @@ fn pick_cuts(edit ledger: Ledger, world: World, areas: [Area], goal: Goal) -> Li
   is_hopeless = find_hopeless(world, goal)
   var picked = List<AreaPlan>()
   for area in areas {
-    cuts = cut_down(edit ledger, world, area.spots.filter(i => not is_hopeless[i]), goal)
-    picked.push(AreaPlan { area, cuts, hopeless: area.spots.filter(i => is_hopeless[i]) })
+    cuts = cut_down(edit ledger, world, area.squares.filter(i => not is_hopeless[i]), goal)
+    picked.push(AreaPlan { area, cuts, hopeless: area.squares.filter(i => is_hopeless[i]) })
   }
 
   picked
@@ -189,17 +190,17 @@ fn drop_needless(
 fn needed_cuts(edit ledger: Ledger, world: World, cuts: [Cut], budget: Budget) -> List<Cut> {
   proved require ledger.is_in_step(world), has_no_repeat(cuts)
   proved require every cut in cuts {
-    ledger.gone.has(cut.asset) and cut.helps_its_spot(world, ledger.neighborhood)
+    ledger.gone.has(cut.asset) and cut.helps_its_square(world, ledger.neighborhood)
   }
 
-  claim has_kept_only(result, cuts, old ledger, ledger, world, budget)
+  claim has_dropped_needless(result, cuts, old ledger, ledger, world, budget)
 
   var needed = List<Cut>()
   for done, cut in cuts {
-    invariant has_kept_only(needed, cuts[..done], old ledger, ledger, world, budget)
+    invariant has_dropped_needless(needed, cuts[..done], old ledger, ledger, world, budget)
 
     // Most cuts are still needed where they were picked, which saves a search of the map.
-    if ledger.readings[cut.spot].bytes + world.assets[cut.asset].length <= budget {
+    if ledger.readings[cut.square].bytes + world.assets[cut.asset].length <= budget {
       ledger.put_back_if_it_fits(world, cut.asset, budget)
     }
 
@@ -233,8 +234,8 @@ fn find_hopeless(world: World, goal: Goal) -> List<Bool> {
   readings.map(reading => reading.bytes > goal.budget)
 }
 
-// Makes one area's cuts. None of `spots` is hopeless.
-fn cut_down(edit ledger: Ledger, world: World, spots: [Size], goal: Goal) -> List<Cut> {
+// Makes one area's cuts. None of `squares` is hopeless.
+fn cut_down(edit ledger: Ledger, world: World, squares: [Size], goal: Goal) -> List<Cut> {
   proved require ledger.is_in_step(world)
   claim ledger.is_in_step(world) and ledger.neighborhood == old ledger.neighborhood
   claim every asset: Size {
@@ -244,25 +245,25 @@ fn cut_down(edit ledger: Ledger, world: World, spots: [Size], goal: Goal) -> Lis
   claim has_no_repeat(result) and every cut in result {
     not goal.kept.has(cut.asset)
       and not (old ledger.gone).has(cut.asset)
-      and cut.helps_its_spot(world, ledger.neighborhood)
+      and cut.helps_its_square(world, ledger.neighborhood)
   }
 
   claim every i, reading in ledger.readings { reading.bytes <= (old ledger.readings)[i].bytes }
   claim result.size == goal.cuts
-    or (result.size < goal.cuts and all_fit(ledger.readings, spots, goal.budget))
+    or (result.size < goal.cuts and all_fit(ledger.readings, squares, goal.budget))
 
   var cuts = List<Cut>()
   while cuts.size < goal.cuts {
-    (spot, asset) = next_cut(ledger, world, spots, goal) else break
+    Pick { square, asset } = next_cut(ledger, world, squares, goal) else break
     users = ledger.cut(world, asset)
-    cuts.push(Cut { asset, spot, used_by: patch.of(users.map(i => world.squares[i].spot)) })
+    cuts.push(Cut { asset, square, used_by: patch.of(users.map(i => world.squares[i].spot)) })
   }
 
   cuts
 }
 
 spec fn can_cut(ledger: Ledger, world: World, goal: Goal, spot: Spot, asset: Size) -> Bool {
-  is_needed(world, ledger.neighborhood, spot, asset)
+  is_loaded_at(world, ledger.neighborhood, spot, asset)
     and not goal.kept.has(asset)
     and not ledger.gone.has(asset)
 }
@@ -294,26 +295,28 @@ spec fn is_best_cut(
     }
 }
 
-// Returns the heaviest of `spots` and the asset to cut for it, or none if they all fit.
-fn next_cut(ledger: Ledger, world: World, spots: [Size], goal: Goal) -> (Size, Size)? {
+data Pick { square: Size, asset: Size }
+
+// Returns the heaviest of `squares` and the asset to cut for it, or none if they all fit.
+fn next_cut(ledger: Ledger, world: World, squares: [Size], goal: Goal) -> Pick? {
   proved require ledger.is_in_step(world)
-  claim every i in spots { i < ledger.readings.size }
-  claim (result is none) == all_fit(ledger.readings, spots, goal.budget)
-  claim if result is some((spot, asset)) {
-    spots.has(spot)
-      and every other in spots {
-        not spot_outranks(ledger.readings[other], ledger.readings[spot])
+  claim every i in squares { i < ledger.readings.size }
+  claim (result is none) == all_fit(ledger.readings, squares, goal.budget)
+  claim if result is some(pick) {
+    squares.has(pick.square)
+      and every other in squares {
+        not spot_outranks(ledger.readings[other], ledger.readings[pick.square])
       }
-      and is_best_cut(ledger, world, goal, ledger.readings[spot], asset)
+      and is_best_cut(ledger, world, goal, ledger.readings[pick.square], pick.asset)
   }
 
-  heaviest = try spots.min_by(i => rank(ledger.readings[i]))
+  heaviest = try squares.min_by(i => rank(ledger.readings[i]))
   excess = ledger.readings[heaviest].bytes - goal.budget
   if excess <= 0 { return none }
 
   candidates = ledger.assets_at(world, heaviest).filter(asset => not goal.kept.has(asset))
   asset = choose(world, candidates, excess) else panic("more than the kept assets is loaded")
-  (heaviest, asset)
+  Pick { square: heaviest, asset }
 }
 
 // Returns the shortest that alone saves `excess` bytes, or else the longest. Ties go by path.

@@ -103,7 +103,7 @@ fn expect_slow_plan(world: World, goal: Goal) {
   slow = slow_plan(world, goal)
   cut_world = without(world, assets_of(slow))
   expect slow == found.listed.map(each => SlowArea {
-    spots: Set.of(each.area.spots.map(i => world.squares[i].spot)),
+    spots: Set.of(each.area.squares.map(i => world.squares[i].spot)),
     heaviest: world.squares[each.area.heaviest].spot,
     cuts: each.cuts.map(cut => (cut.asset, cut.used_by)),
     hopeless: Set.of(each.hopeless.map(i => world.squares[i].spot)),

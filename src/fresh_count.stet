@@ -31,7 +31,7 @@ pub spec fn lists(indexes: [Size], index: Int) -> Bool {
   any each in indexes { each == index }
 }
 
-pub spec fn is_needed(world: World, neighborhood: Neighborhood, spot: Spot, asset: Int) -> Bool {
+pub spec fn is_loaded_at(world: World, neighborhood: Neighborhood, spot: Spot, asset: Int) -> Bool {
   any square in world.squares {
     is_near(neighborhood, spot, square.spot) and reaches_asset(world, square, asset)
   }
@@ -46,7 +46,7 @@ pub spec fn problem_at(world: World, neighborhood: Neighborhood, spot: Spot) -> 
 // The sum is over the world's assets, so each counts once however many ways it's reached.
 pub spec fn bytes_at(world: World, neighborhood: Neighborhood, spot: Spot) -> Int {
   range_list(0, world.assets.size).sum(asset => {
-    if is_needed(world, neighborhood, spot, asset) { asset_length(world, asset) } else { 0 }
+    if is_loaded_at(world, neighborhood, spot, asset) { asset_length(world, asset) } else { 0 }
   })
 }
 
@@ -58,7 +58,7 @@ pub spec fn bytes_among(
   is_counted: fn(Int) -> Bool,
 ) -> Int {
   range_list(0, world.assets.size).sum(asset => {
-    if is_counted(asset) and is_needed(world, neighborhood, spot, asset) {
+    if is_counted(asset) and is_loaded_at(world, neighborhood, spot, asset) {
       asset_length(world, asset)
     } else {
       0
@@ -77,8 +77,8 @@ pub spec fn new_bytes(
   destination: Spot,
 ) -> Int {
   range_list(0, world.assets.size).sum(asset => {
-    is_new = is_needed(world, neighborhood, destination, asset)
-      and not is_needed(world, neighborhood, origin, asset)
+    is_new = is_loaded_at(world, neighborhood, destination, asset)
+      and not is_loaded_at(world, neighborhood, origin, asset)
     if is_new { asset_length(world, asset) } else { 0 }
   })
 }

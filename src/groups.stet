@@ -36,7 +36,7 @@ pub fn find(world: World) -> Groups {
       has_path(groups.links, i, group) == has_path(world.subfolders, square.folder, folder)
     }
   } by {
-    untangled.keeps_paths(world.subfolders, square.folder, folder)
+    untangled.has_same_paths(world.subfolders, square.folder, folder)
   }
 
   groups

@@ -1,5 +1,5 @@
 // Every spot's total as assets are cut. Only these numbers change, and never the world.
-import ./fresh_count { asset_length, bytes_among, is_in, is_needed, problem_at, reaches_asset }
+import ./fresh_count { asset_length, bytes_among, is_in, is_loaded_at, problem_at, reaches_asset }
 import ./nearby
 import ./neighborhood { Neighborhood }
 import ./route { Stop, is_route }
@@ -42,7 +42,7 @@ pub spec fn has_to_go(
   asset: Int,
 ) -> Bool {
   any reading in readings {
-    is_needed(world, neighborhood, reading.spot, asset)
+    is_loaded_at(world, neighborhood, reading.spot, asset)
       and reading.bytes + asset_length(world, asset) > budget
   }
 }
@@ -74,7 +74,7 @@ pub fn Ledger.assets_at(self, world: World, square: Size) -> List<Size> {
   proved require @is_in_step(world)
   claim square < world.squares.size and every asset: Size {
     result.has(asset)
-      == (is_needed(world, @neighborhood, world.squares[square].spot, asset)
+      == (is_loaded_at(world, @neighborhood, world.squares[square].spot, asset)
         and not @gone.has(asset))
   }
 
@@ -94,9 +94,9 @@ pub fn Ledger.cut(edit self, world: World, asset: Size) -> Set<Size> {
   claim every i in result { i < world.squares.size }
   claim every i, square in world.squares { result.has(i) == reaches_asset(world, square, asset) }
 
-  squares = @users.of(proof_only(world), asset)
-  @set_gone(world, asset, @spots_loading(world, proof_only(asset), squares), true)
-  squares
+  used_by = @users.of(proof_only(world), asset)
+  @set_gone(world, asset, @squares_loading(world, proof_only(asset), used_by), true)
+  used_by
 }
 
 // Undoes a cut, unless a spot that loads the asset would then be over budget.
@@ -107,63 +107,63 @@ pub fn Ledger.put_back_if_it_fits(edit self, world: World, asset: Size, budget: 
   claim @gone.has(asset) == has_to_go(world, @neighborhood, budget, old @readings, asset)
   claim only_fills_room(old @readings, @readings, budget)
 
-  spots = @spots_loading(world, proof_only(asset), @users.of(proof_only(world), asset))
-  if spots.any(spot => @readings[spot].bytes + world.assets[asset].length > budget) { return }
-  @set_gone(world, asset, spots, false)
+  squares = @squares_loading(world, proof_only(asset), @users.of(proof_only(world), asset))
+  if squares.any(i => @readings[i].bytes + world.assets[asset].length > budget) { return }
+  @set_gone(world, asset, squares, false)
 }
 
-spec fn are_spots_loading(
-  spots: Set<Size>,
+spec fn are_squares_loading(
+  squares: Set<Size>,
   world: World,
   neighborhood: Neighborhood,
   asset: Int,
 ) -> Bool {
-  every i in spots { i < world.squares.size } and every i, square in world.squares {
-    spots.has(i) == is_needed(world, neighborhood, square.spot, asset)
+  every i in squares { i < world.squares.size } and every i, square in world.squares {
+    squares.has(i) == is_loaded_at(world, neighborhood, square.spot, asset)
   }
 }
 
-// `squares` are those that use the asset.
-fn Ledger.spots_loading(
+// Returns the squares at which the asset is loaded. `used_by` has those that reach it.
+fn Ledger.squares_loading(
   self,
   world: World,
   asset: ProofOnly<Size>,
-  squares: Set<Size>,
+  used_by: Set<Size>,
 ) -> Set<Size> {
-  proved require @is_in_step(world), every i in squares { i < world.squares.size }
+  proved require @is_in_step(world), every i in used_by { i < world.squares.size }
   proved require every i, square in world.squares {
-    squares.has(i) == reaches_asset(world, square, asset)
+    used_by.has(i) == reaches_asset(world, square, asset)
   }
 
-  claim are_spots_loading(result, world, @neighborhood, asset)
+  claim are_squares_loading(result, world, @neighborhood, asset)
 
-  nearby.squares_near_any(@rows, @neighborhood, squares, world)
+  nearby.squares_near_any(@rows, @neighborhood, used_by, world)
 }
 
-fn Ledger.set_gone(edit self, world: World, asset: Size, spots: Set<Size>, is_gone: Bool) {
+fn Ledger.set_gone(edit self, world: World, asset: Size, squares: Set<Size>, is_gone: Bool) {
   proved require @is_in_step(world), asset < world.assets.size, @gone.has(asset) != is_gone
-  proved require are_spots_loading(spots, world, @neighborhood, asset)
+  proved require are_squares_loading(squares, world, @neighborhood, asset)
   claim @is_in_step(world) and @neighborhood == old @neighborhood
   claim every other: Size {
     @gone.has(other) == if other == asset { is_gone } else { (old @gone).has(other) }
   }
 
   claim every i, reading in @readings {
-    length = if spots.has(i) { asset_length(world, asset) } else { 0 }
+    length = if squares.has(i) { asset_length(world, asset) } else { 0 }
     reading.bytes == (old @readings)[i].bytes + if is_gone { -length } else { length }
   }
 
   change = if is_gone { -world.assets[asset].length } else { world.assets[asset].length }
-  for spot in spots {
+  for square in squares {
     invariant @readings.size == old @readings.size and every i, reading in @readings {
       before = (old @readings)[i]
       reading.spot == before.spot
         and reading.is_incomplete == before.is_incomplete
         and reading.bytes
-          == before.bytes + if spots.has(i) and not _rest.has(i) { change } else { 0 }
+          == before.bytes + if squares.has(i) and not _rest.has(i) { change } else { 0 }
     }
 
-    @readings[spot].bytes += change
+    @readings[square].bytes += change
   }
 
   spec was_gone = @gone
@@ -171,7 +171,7 @@ fn Ledger.set_gone(edit self, world: World, asset: Size, spots: Set<Size>, is_go
   prove every square in world.squares {
     bytes_among(world, @neighborhood, square.spot, other => not is_in(@gone, other))
       == bytes_among(world, @neighborhood, square.spot, other => not is_in(was_gone, other))
-        + if is_needed(world, @neighborhood, square.spot, asset) { change } else { 0 }
+        + if is_loaded_at(world, @neighborhood, square.spot, asset) { change } else { 0 }
   } by {
     if is_gone {
       one_less(world, @neighborhood, square.spot, was_gone, @gone, asset)

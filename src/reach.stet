@@ -70,27 +70,27 @@ pub fn reachable(links: [List<Size>], starts: [Size]) -> Set<Size> {
   found
 }
 
-// Returns, for each of `count` items, the groups that list it.
-pub fn invert(groups: [List<Size>], count: Size) -> List<List<Size>> {
+// Returns, for each of `count` items, the owners that list it. `items_of` is by owner.
+pub fn invert(items_of: [List<Size>], count: Size) -> List<List<Size>> {
   claim result.size == count
-  claim every group: Int {
+  claim every owner: Int {
     every item: Int {
-      has_link(result, item, group) == has_link(groups, group, item)
+      has_link(result, item, owner) == has_link(items_of, owner, item)
     }
   }
 
   var inverted = List.filled(count, List<Size>())
-  for group, items in groups {
+  for owner, items in items_of {
     for at, item in items {
       invariant every other: Int {
         every each: Int {
           has_link(inverted, each, other)
-            == ((other < group and has_link(groups, other, each))
-              or (other == group and lists(items[..at], each)))
+            == ((other < owner and has_link(items_of, other, each))
+              or (other == owner and lists(items[..at], each)))
         }
       }
 
-      inverted[item].push(group)
+      inverted[item].push(owner)
     }
   }
 

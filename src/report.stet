@@ -146,7 +146,7 @@ fn plan_lines(world: World, plan: Plan, budget: Budget) -> List<Text> {
 fn area_lines(world: World, plan: Plan, listed: AreaPlan, budget: Budget) -> List<Text> {
   area = listed.area
   var lines: List<Text> = [
-    "  {square_names(world, area.spots)}: {heaviest(plan.before[area.heaviest])}",
+    "  {square_names(world, area.squares)}: {heaviest(plan.before[area.heaviest])}",
   ]
   for cut in listed.cuts {
     asset = world.assets[cut.asset]
@@ -157,7 +157,7 @@ fn area_lines(world: World, plan: Plan, listed: AreaPlan, budget: Budget) -> Lis
     lines.push("    kept assets alone are over budget at {square_names(world, listed.hopeless)}")
   }
 
-  after = area.spots.map(i => plan.after[i])
+  after = area.squares.map(i => plan.after[i])
   first = after.min_by(reading => rank(reading)) else panic("an area has a spot")
   lines.push("    after: {tally(after, budget)}; {heaviest(first)}")
   lines

@@ -1,6 +1,6 @@
 // Slides the neighborhood across the map, to measure every spot and every border crossing.
 import ./bundles { Bundled }
-import ./fresh_count { asset_length, bytes_at, is_needed, new_bytes, problem_at }
+import ./fresh_count { asset_length, bytes_at, is_loaded_at, new_bytes, problem_at }
 import ./neighborhood { Neighborhood }
 import ./reach { all_lead_forward }
 import ./route { Axis, Stop, is_route }

@@ -1,8 +1,8 @@
 // The links between folders, rearranged so that they have no cycles but still lead to the same
 // folders. src/groups.stet needs that, to place each folder after all those that link to it.
 //
-// Folders that all lead to each other form a group, and one of them is its head. A link into a
-// group goes to its head, and the head has a link to each of the others.
+// Folders that all lead to each other form a tangle, and one of them is its head. A link into a
+// tangle goes to its head, and the head has a link to each of the others.
 import graph
 import ./fresh_count { lists }
 import ./reach { empty_path, has_link, has_path, joined_path, longer_path, reachable, spreads }
@@ -24,7 +24,7 @@ pub spec fn Untangled.stands_for(self, original: [List<Size>]) -> Bool {
         and (head == folder or lists(@links[head], folder))
     }
     and @adds_no_path(original)
-    and @keeps_links(original)
+    and @loses_no_link(original)
     and @has_no_cycle()
 }
 
@@ -34,7 +34,7 @@ pub spec fn Untangled.adds_no_path(self, original: [List<Size>]) -> Bool {
   }
 }
 
-pub spec fn Untangled.keeps_links(self, original: [List<Size>]) -> Bool {
+pub spec fn Untangled.loses_no_link(self, original: [List<Size>]) -> Bool {
   every parent, children in original {
     every child in children {
       child < @heads.size
@@ -53,28 +53,28 @@ pub spec fn Untangled.has_no_cycle(self) -> Bool {
   }
 }
 
-// The library's search for groups isn't proved, so its answer is checked.
+// The library's search for tangles isn't proved, so its answer is checked.
 pub fn untangle(original: [List<Size>]) -> Untangled {
   claim result.stands_for(original)
 
-  groups = graph.Graph
+  tangles = graph.Graph
     .of(original, (edges, children) => {
       for child in children { edges.add(child) }
     })
     .strongly_connected_components()
 
-  heads = List.filled_by(original.size, folder => Size(groups.root_of(folder)))
-  if not are_heads(heads, original) { panic("a group's folders lead to each other") }
+  heads = List.filled_by(original.size, folder => Size(tangles.root_of(folder)))
+  if not are_heads(heads, original) { panic("a tangle's folders lead to each other") }
 
-  // The library numbers the groups from the bottom up.
+  // The library numbers the tangles from the bottom up.
   depths = List.filled_by(original.size, folder => {
-    2 * (groups.count - Int(groups.labels[folder])) + Int(heads[folder] != folder)
+    2 * (tangles.count - Int(tangles.labels[folder])) + Int(heads[folder] != folder)
   })
 
   untangled = Untangled { links: links_by_heads(original, heads), heads, depths }
   for parent, children in untangled.links {
     if not children.all(child => 0 <= untangled.depths[parent] < untangled.depths[child]) {
-      panic("the links between groups have no cycle")
+      panic("the links between tangles have no cycle")
     }
   }
 

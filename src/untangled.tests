@@ -28,7 +28,7 @@ test "a folder's head leads to just what the folder did, and never back to itsel
   }
 }
 
-test "the check rejects a group whose folders don't all lead to each other" {
+test "the check rejects a tangle whose folders don't all lead to each other" {
   links = links_of([(0, 1), (1, 0), (1, 2)])
   expect are_heads([0, 0, 2, 3, 4, 5, 6], links)
   expect not are_heads([0, 0, 0, 3, 4, 5, 6], links)  // 2 doesn't lead back.

@@ -1,5 +1,5 @@
 // A world as it was found on disk. Each asset and each folder appears once, however many links lead
-// to it, and is referred to by its index.
+// to it, and is referred to by its index. So is each square, while a spot is always coordinates.
 
 pub type Coordinate = Int where -(1 << 31) <= it < 1 << 31
 pub type Length = Int where 0 <= it

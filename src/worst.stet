@@ -1,5 +1,5 @@
 // Picks out the worst spots and crossings, and the assets that are responsible for them.
-import ./fresh_count { is_near, is_needed, lists }
+import ./fresh_count { is_near, is_loaded_at, lists }
 import ./nearby
 import ./neighborhood { Neighborhood }
 import ./reach { reachable }
@@ -90,7 +90,7 @@ pub fn assets_at(world: World, rows: [Stop], neighborhood: Neighborhood, spot: S
   proved require is_route(rows, world, :rows)
   claim is_longest_first(world, result)
   claim every asset: Size {
-    result.has(asset) == is_needed(world, neighborhood, spot, asset)
+    result.has(asset) == is_loaded_at(world, neighborhood, spot, asset)
   }
 
   longest_first(world, loaded_assets(world, rows, neighborhood, spot))
@@ -107,8 +107,8 @@ pub fn new_assets(
   claim is_longest_first(world, result)
   claim every asset: Size {
     result.has(asset)
-      == (is_needed(world, neighborhood, crossing.destination, asset)
-        and not is_needed(world, neighborhood, crossing.origin, asset))
+      == (is_loaded_at(world, neighborhood, crossing.destination, asset)
+        and not is_loaded_at(world, neighborhood, crossing.origin, asset))
   }
 
   before = loaded_assets(world, rows, neighborhood, crossing.origin)
@@ -127,7 +127,7 @@ pub fn loaded_assets(
 ) -> Set<Size> {
   proved require is_route(rows, world, :rows)
   claim every asset: Size {
-    result.has(asset) == is_needed(world, neighborhood, spot, asset)
+    result.has(asset) == is_loaded_at(world, neighborhood, spot, asset)
   }
 
   near = nearby.squares_near(rows, neighborhood, spot, world)

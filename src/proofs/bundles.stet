@@ -28,7 +28,7 @@ spec fn are_holders(holders: [Size], world: World, of_folder: [Size], asset: Int
   }
 }
 
-spec fn holds_problem(world: World, of_folder: [Size], group: Int) -> Bool {
+spec fn group_has_problem(world: World, of_folder: [Size], group: Int) -> Bool {
   any i, its_group in of_folder {
     its_group == group and i < world.folders.size and world.folders[i].problems.size > 0
   }
@@ -69,16 +69,16 @@ pub proof fn Bundled.has_same_counts(
   same_sum(
     self,
     original,
-    i => is_needed(@world, neighborhood, spot, i),
-    i => is_needed(original, neighborhood, spot, i),
+    i => is_loaded_at(@world, neighborhood, spot, i),
+    i => is_loaded_at(original, neighborhood, spot, i),
   )
   same_sum(
     self,
     original,
-    i => is_needed(@world, neighborhood, spot, i)
-      and not is_needed(@world, neighborhood, origin, i),
-    i => is_needed(original, neighborhood, spot, i)
-      and not is_needed(original, neighborhood, origin, i),
+    i => is_loaded_at(@world, neighborhood, spot, i)
+      and not is_loaded_at(@world, neighborhood, origin, i),
+    i => is_loaded_at(original, neighborhood, spot, i)
+      and not is_loaded_at(original, neighborhood, origin, i),
   )
 }
 

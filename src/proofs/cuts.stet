@@ -7,8 +7,9 @@ spec fn has_no_repeat(cuts: [Cut]) -> Bool {
   }
 }
 
-spec fn Cut.helps_its_spot(self, world: World, neighborhood: Neighborhood) -> Bool {
-  @spot < world.squares.size and is_needed(world, neighborhood, world.squares[@spot].spot, @asset)
+spec fn Cut.helps_its_square(self, world: World, neighborhood: Neighborhood) -> Bool {
+  @square < world.squares.size
+    and is_loaded_at(world, neighborhood, world.squares[@square].spot, @asset)
 }
 
 // The ledger is without just the listed cuts.
@@ -17,13 +18,13 @@ spec fn has_made(ledger: Ledger, world: World, listed: [AreaPlan], goal: Goal) -
     and ledger.neighborhood == goal.neighborhood
     and every asset: Size { ledger.gone.has(asset) == is_cut(listed, asset) }
     and every each in listed {
-      every cut in each.cuts { cut.helps_its_spot(world, goal.neighborhood) }
+      every cut in each.cuts { cut.helps_its_square(world, goal.neighborhood) }
     }
 }
 
 spec fn is_part_of(some_cuts: [Cut], cuts: [Cut]) -> Bool {
   some_cuts.size <= cuts.size and has_no_repeat(some_cuts) and every cut in some_cuts {
-    any other in cuts { other.asset == cut.asset and other.spot == cut.spot }
+    any other in cuts { other.asset == cut.asset and other.square == cut.square }
   }
 }
 
@@ -36,7 +37,7 @@ spec fn are_trimmed(listed: [AreaPlan], picked: [AreaPlan]) -> Bool {
 }
 
 // All of `cuts` but those that are `needed` have been undone.
-spec fn has_kept_only(
+spec fn has_dropped_needless(
   needed: [Cut],
   cuts: [Cut],
   before: Ledger,
@@ -57,8 +58,8 @@ spec fn has_kept_only(
     }
 }
 
-spec fn all_fit(readings: [Reading], spots: [Size], budget: Int) -> Bool {
-  every i in spots { i < readings.size and readings[i].bytes <= budget }
+spec fn all_fit(readings: [Reading], squares: [Size], budget: Int) -> Bool {
+  every i in squares { i < readings.size and readings[i].bytes <= budget }
 }
 
 proof fn same_assets(
@@ -85,12 +86,12 @@ proof fn only_kept(world: World, kept_only: World, goal: Goal, spot: Spot) {
 
   sum_same(
     range_list(0, world.assets.size),
-    asset => if is_needed(kept_only, goal.neighborhood, spot, asset) {
+    asset => if is_loaded_at(kept_only, goal.neighborhood, spot, asset) {
       asset_length(kept_only, asset)
     } else {
       0
     },
-    asset => if is_in(goal.kept, asset) and is_needed(world, goal.neighborhood, spot, asset) {
+    asset => if is_in(goal.kept, asset) and is_loaded_at(world, goal.neighborhood, spot, asset) {
       asset_length(world, asset)
     } else {
       0

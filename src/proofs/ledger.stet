@@ -13,17 +13,17 @@ proof fn one_less(
   require every other: Size { after.has(other) == (other == asset or before.has(other)) }
   claim bytes_among(world, neighborhood, spot, other => not is_in(after, other))
     == bytes_among(world, neighborhood, spot, other => not is_in(before, other))
-      - if is_needed(world, neighborhood, spot, asset) { asset_length(world, asset) } else { 0 }
+      - if is_loaded_at(world, neighborhood, spot, asset) { asset_length(world, asset) } else { 0 }
 
   sum_differs_at(
     range_list(0, world.assets.size),
     asset,
-    other => if not is_in(after, other) and is_needed(world, neighborhood, spot, other) {
+    other => if not is_in(after, other) and is_loaded_at(world, neighborhood, spot, other) {
       asset_length(world, other)
     } else {
       0
     },
-    other => if not is_in(before, other) and is_needed(world, neighborhood, spot, other) {
+    other => if not is_in(before, other) and is_loaded_at(world, neighborhood, spot, other) {
       asset_length(world, other)
     } else {
       0

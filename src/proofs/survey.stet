@@ -38,7 +38,7 @@ proof fn one_neighborhood(
     } else {
       0
     },
-    asset => if is_needed(world, neighborhood, spot, asset) {
+    asset => if is_loaded_at(world, neighborhood, spot, asset) {
       asset_length(world, asset)
     } else {
       0
@@ -71,14 +71,14 @@ proof fn two_neighborhoods(
       } else {
         0
       },
-      asset => if is_needed(world, neighborhood, origin, asset) {
+      asset => if is_loaded_at(world, neighborhood, origin, asset) {
         asset_length(world, asset)
       } else {
         0
       },
       asset => {
-        is_new = is_needed(world, neighborhood, destination, asset)
-          and not is_needed(world, neighborhood, origin, asset)
+        is_new = is_loaded_at(world, neighborhood, destination, asset)
+          and not is_loaded_at(world, neighborhood, origin, asset)
         if is_new { asset_length(world, asset) } else { 0 }
       },
     )

@@ -15,7 +15,7 @@ spec fn is_due_link(
       and any member in original[parent] { member < heads.size and heads[member] == child })
 }
 
-// `forward` has only links within a group, and `backward` has only their reverses.
+// `forward` has only links within a tangle, and `backward` has only their reverses.
 spec fn are_inner_links(
   forward: [List<Size>],
   backward: [List<Size>],
@@ -73,7 +73,7 @@ proof fn both_ways(
 }
 
 // A folder's head leads to just what the folder did.
-pub proof fn Untangled.keeps_paths(self, original: [List<Size>], start: Int, end: Int) {
+pub proof fn Untangled.has_same_paths(self, original: [List<Size>], start: Int, end: Int) {
   require @stands_for(original), 0 <= start < original.size, 0 <= end < original.size
   claim has_path(@links, @heads[start], end) == has_path(original, start, end)
 

@@ -8,36 +8,37 @@ spec fn mentions(indexes: [Size], index: Int) -> Int {
   mentions(indexes[..indexes.size - 1], index) + Int(last == index)
 }
 
-// How many times the loaded groups among the first `count` list `item`.
-spec fn users_of(groups: [List<Size>], loaded: [Bool], item: Int, count: Int) -> Int {
+// How many times the loaded users among the first `count` list `item`. `items_of` is by user.
+spec fn users_of(items_of: [List<Size>], loaded: [Bool], item: Int, count: Int) -> Int {
   decreases count
   claim result >= 0
-  claim if count <= groups.size == loaded.size {
-    (result > 0) == any i in 0..count { loaded[i] and lists(groups[i], item) }
+  claim if count <= items_of.size == loaded.size {
+    (result > 0) == any i in 0..count { loaded[i] and lists(items_of[i], item) }
   }
 
-  if not 0 < count <= groups.size == loaded.size { return 0 }
-  users_of(groups, loaded, item, count - 1)
-    + if loaded[count - 1] { mentions(groups[count - 1], item) } else { 0 }
+  if not 0 < count <= items_of.size == loaded.size { return 0 }
+  users_of(items_of, loaded, item, count - 1)
+    + if loaded[count - 1] { mentions(items_of[count - 1], item) } else { 0 }
 }
 
-proof fn users_after_flip(groups: [List<Size>], loaded: [Bool], at: Int, item: Int, count: Int) {
-  require 0 <= at < loaded.size, 0 <= count <= groups.size == loaded.size
+proof fn users_after_flip(items_of: [List<Size>], loaded: [Bool], at: Int, item: Int, count: Int) {
+  require 0 <= at < loaded.size, 0 <= count <= items_of.size == loaded.size
   decreases count
-  claim users_of(groups, loaded.with_item_at(at, not loaded[at]), item, count)
-    == users_of(groups, loaded, item, count)
-      + if at >= count { 0 } else { signed(not loaded[at], mentions(groups[at], item)) }
+  claim users_of(items_of, loaded.with_item_at(at, not loaded[at]), item, count)
+    == users_of(items_of, loaded, item, count)
+      + if at >= count { 0 } else { signed(not loaded[at], mentions(items_of[at], item)) }
 
-  if count > 0 { users_after_flip(groups, loaded, at, item, count - 1) }
+  if count > 0 { users_after_flip(items_of, loaded, at, item, count - 1) }
 }
 
 spec fn signed(is_added: Bool, amount: Int) -> Int {
   if is_added { amount } else { -amount }
 }
 
-spec fn counts_users(users: [Int], groups: [List<Size>], loaded: [Bool]) -> Bool {
-  groups.size == loaded.size
-    and every item in 0..users.size { users[item] == users_of(groups, loaded, item, groups.size) }
+spec fn counts_users(users: [Int], items_of: [List<Size>], loaded: [Bool]) -> Bool {
+  items_of.size == loaded.size and every item in 0..users.size {
+    users[item] == users_of(items_of, loaded, item, items_of.size)
+  }
 }
 
 spec fn asset_lists(world: World) -> [List<Size>] {
