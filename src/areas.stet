@@ -3,6 +3,7 @@ import ./budget { Budget }
 import ./reach { empty_path, reachable, spreads }
 import ./survey { Reading }
 import ./world { Spot }
+import ./worst
 
 // All the over-budget squares that are joined by shared sides. Each is an index into the readings.
 pub data Area { heaviest: Size, squares: List<Size> }
@@ -15,7 +16,7 @@ pub fn find(readings: [Reading], budget: Budget) -> List<Area> {
   }
 
   var over = List.filled_by(readings.size, i => Size(i)).filter(i => readings[i].bytes > budget)
-  over.sort_by(i => rank(readings[i]))
+  over.sort_by(i => worst.rank(readings[i]))
 
   prove every i in over { i < readings.size and readings[i].bytes > budget }
   borders = shared_sides(readings, over)
@@ -46,11 +47,6 @@ pub fn find(readings: [Reading], budget: Budget) -> List<Area> {
   }
 
   areas
-}
-
-// The heaviest spot has the lowest rank, and ties go row by row.
-pub fn rank(reading: Reading) -> (i128, Int, Int) {
-  (-reading.bytes, reading.spot.y, reading.spot.x)
 }
 
 // Returns, by reading, those of `over` that share a side with it.

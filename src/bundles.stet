@@ -7,7 +7,7 @@ import ./fresh_count {
 }
 import ./groups { Groups, distinct_sorted, groups_of }
 import ./neighborhood { Neighborhood }
-import ./reach { all_lead_forward, has_link, has_path, invert }
+import ./reach { all_lead_forward, has_link, invert }
 import ./world { Asset, Folder, Length, Spot, Square, World }
 
 part proofs/bundles

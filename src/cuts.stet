@@ -1,5 +1,5 @@
 // Plans which assets to cut, one area after another.
-import ./areas { Area, rank }
+import ./areas { Area }
 import ./budget { Budget }
 import ./fresh_count { asset_length, bytes_among, bytes_at, is_in, is_loaded_at, problem_at }
 import ./ledger { Ledger, has_to_go, only_fills_room }
@@ -310,7 +310,7 @@ fn next_cut(ledger: Ledger, world: World, squares: [Size], goal: Goal) -> Pick? 
       and is_best_cut(ledger, world, goal, ledger.readings[pick.square], pick.asset)
   }
 
-  heaviest = try squares.min_by(i => rank(ledger.readings[i]))
+  heaviest = try squares.min_by(i => worst.rank(ledger.readings[i]))
   excess = ledger.readings[heaviest].bytes - goal.budget
   if excess <= 0 { return none }
 

@@ -6,7 +6,6 @@ import ./route { Stop, is_route }
 import ./survey { Reading, Survey }
 import ./users { Users }
 import ./world { Spot, World }
-import ./worst
 
 part proofs/ledger
 
@@ -78,7 +77,7 @@ pub fn Ledger.assets_at(self, world: World, square: Size) -> List<Size> {
         and not @gone.has(asset))
   }
 
-  loaded = worst.loaded_assets(world, @rows, @neighborhood, world.squares[square].spot)
+  loaded = nearby.loaded_assets(world, @rows, @neighborhood, world.squares[square].spot)
   loaded.keys().filter(asset => not @gone.has(asset))
 }
 

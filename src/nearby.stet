@@ -1,8 +1,9 @@
-// Searches the map for the squares that are near a spot.
-import ./fresh_count { is_near, lists }
+// Searches the map for the squares that are near a spot, and for the assets that they load.
+import ./fresh_count { is_loaded_at, is_near, lists }
 import ./neighborhood { Neighborhood }
 import ./route { Stop, band, first_line, is_in_order, is_route, stops_near, visits }
 import ./world { Spot, World }
+import ./reach { reachable }
 
 // Returns the indexes of the squares that are loaded at `center`. `rows` is the route along them.
 pub fn squares_near(
@@ -113,4 +114,33 @@ fn is_any_near(stops: [Stop], neighborhood: Neighborhood, center: Spot) -> Bool 
   }
 
   false
+}
+
+// Returns the indexes of the assets that are loaded at `spot`. `rows` is the route along the
+// world's rows.
+pub fn loaded_assets(
+  world: World,
+  rows: [Stop],
+  neighborhood: Neighborhood,
+  spot: Spot,
+) -> Set<Size> {
+  proved require is_route(rows, world, :rows)
+  claim every asset: Size {
+    result.has(asset) == is_loaded_at(world, neighborhood, spot, asset)
+  }
+
+  near = squares_near(rows, neighborhood, spot, world)
+  folders = reachable(world.subfolders, near.map(square => world.squares[square].folder))
+  var assets = Set<Size>()
+  for folder in folders {
+    invariant every asset: Size {
+      assets.has(asset) == any i, held in world.folders {
+        folders.has(i) and not _rest.has(i) and lists(held.assets, asset)
+      }
+    }
+
+    assets.extend(world.folders[folder].assets)
+  }
+
+  assets
 }

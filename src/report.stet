@@ -1,6 +1,5 @@
 // The text that level designers read.
 import printf
-import ./areas { rank }
 import ./budget { Budget, Verdict, judge }
 import ./cuts { AreaPlan, Plan }
 import ./heat_map
@@ -158,7 +157,7 @@ fn area_lines(world: World, plan: Plan, listed: AreaPlan, budget: Budget) -> Lis
   }
 
   after = area.squares.map(i => plan.after[i])
-  first = after.min_by(reading => rank(reading)) else panic("an area has a spot")
+  first = after.min_by(reading => worst.rank(reading)) else panic("an area has a spot")
   lines.push("    after: {tally(after, budget)}; {heaviest(first)}")
   lines
 }

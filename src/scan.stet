@@ -2,7 +2,7 @@
 import cores
 import io
 import ./changes { Snapshot }
-import ./disk { Entry, Identity, Target }
+import ./disk { Entry, Identity }
 import ./findings {
   Depth, Findings, Place, Sighting, are_the_files, leads_to, leads_within, sees_file, sees_folder,
   sees_no_ignored_file, sees_problem,

@@ -1,8 +1,7 @@
 // Picks out the worst spots and crossings, and the assets that are responsible for them.
-import ./fresh_count { is_near, is_loaded_at, lists }
+import ./fresh_count { is_loaded_at }
 import ./nearby
 import ./neighborhood { Neighborhood }
-import ./reach { reachable }
 import ./route { Stop, is_route }
 import ./survey { Crossing, Reading }
 import ./world { Asset, Spot, World }
@@ -37,21 +36,22 @@ spec fn asset_outranks(a: Asset, b: Asset) -> Bool {
   a.length > b.length or (a.length == b.length and a.path < b.path)
 }
 
-// Returns the heaviest first. Ties go row by row.
+// The heaviest spot has the lowest rank, and ties go row by row.
+pub fn rank(reading: Reading) -> (i128, Int, Int) {
+  (-reading.bytes, reading.spot.y, reading.spot.x)
+}
+
+// Returns the heaviest first.
 pub fn spots(readings: [Reading], count: Size) -> List<Reading> {
   claim result.size == min(count, readings.size) and every listed in result { readings.has(listed) }
-  claim every i in 1..result.size { result[i - 1].bytes >= result[i].bytes }
-  claim every reading in readings {
-    result.has(reading) or every listed in result { listed.bytes >= reading.bytes }
-  }
 
-  // Ties go row by row, both in the list and for its last place.
+  // The list is in order, and no spot is left off it for one that it outranks.
   claim every i in 1..result.size { not spot_outranks(result[i], result[i - 1]) }
   claim every reading in readings {
     result.has(reading) or every listed in result { not spot_outranks(reading, listed) }
   }
 
-  var ranked = readings.sorted_by(reading => (-reading.bytes, reading.spot.y, reading.spot.x))
+  var ranked = readings.sorted_by(reading => rank(reading))
   ranked.truncate(count)
   ranked
 }
@@ -59,16 +59,14 @@ pub fn spots(readings: [Reading], count: Size) -> List<Reading> {
 // Returns the costliest first, leaving out those that load nothing. Ties go row by row.
 pub fn crossings(all: [Crossing], count: Size) -> List<Crossing> {
   claim result.size <= count and every listed in result { all.has(listed) }
-  claim every i in 1..result.size { result[i - 1].new_bytes >= result[i].new_bytes }
+  claim every listed in result { listed.new_bytes > 0 }
 
-  // A crossing that loads anything is only left off if the list is full of ones at least as bad.
+  // A crossing that loads anything is only left off if the list is full.
   claim every crossing in all {
-    if crossing.new_bytes > 0 and not result.has(crossing) {
-      result.size == count and every listed in result { listed.new_bytes >= crossing.new_bytes }
-    }
+    if crossing.new_bytes > 0 and not result.has(crossing) { result.size == count }
   }
 
-  claim every listed in result { listed.new_bytes > 0 }
+  // The list is in order, and no crossing is left off it for one that it outranks.
   claim every i in 1..result.size { not crossing_outranks(result[i], result[i - 1]) }
   claim every crossing in all {
     result.has(crossing) or every listed in result { not crossing_outranks(crossing, listed) }
@@ -93,7 +91,7 @@ pub fn assets_at(world: World, rows: [Stop], neighborhood: Neighborhood, spot: S
     result.has(asset) == is_loaded_at(world, neighborhood, spot, asset)
   }
 
-  longest_first(world, loaded_assets(world, rows, neighborhood, spot))
+  longest_first(world, nearby.loaded_assets(world, rows, neighborhood, spot))
 }
 
 // Returns the indexes of the assets that the crossing has to load, longest first.
@@ -111,39 +109,11 @@ pub fn new_assets(
         and not is_loaded_at(world, neighborhood, crossing.origin, asset))
   }
 
-  before = loaded_assets(world, rows, neighborhood, crossing.origin)
+  before = nearby.loaded_assets(world, rows, neighborhood, crossing.origin)
   longest_first(
     world,
-    loaded_assets(world, rows, neighborhood, crossing.destination).difference(before),
+    nearby.loaded_assets(world, rows, neighborhood, crossing.destination).difference(before),
   )
-}
-
-// Returns the same assets as `assets_at`, in no particular order.
-pub fn loaded_assets(
-  world: World,
-  rows: [Stop],
-  neighborhood: Neighborhood,
-  spot: Spot,
-) -> Set<Size> {
-  proved require is_route(rows, world, :rows)
-  claim every asset: Size {
-    result.has(asset) == is_loaded_at(world, neighborhood, spot, asset)
-  }
-
-  near = nearby.squares_near(rows, neighborhood, spot, world)
-  folders = reachable(world.subfolders, near.map(square => world.squares[square].folder))
-  var assets = Set<Size>()
-  for folder in folders {
-    invariant every asset: Size {
-      assets.has(asset) == any i, held in world.folders {
-        folders.has(i) and not _rest.has(i) and lists(held.assets, asset)
-      }
-    }
-
-    assets.extend(world.folders[folder].assets)
-  }
-
-  assets
 }
 
 fn longest_first(world: World, assets: Set<Size>) -> List<Size> {
