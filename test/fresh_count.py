@@ -6,19 +6,14 @@ It also makes the cuts that the program lists, and surveys again.
 import os
 import random
 import re
-import subprocess
 
-
-def make_file(path, length):
-    with open(path, "wb") as file:
-        file.truncate(length)
+from helpers import make_file, survey
 
 
 def make_world(top, side, rng):
     """Makes a map with holes, shared packs, every kind of link and a few broken ones."""
     shared = []
     for pack in range(6):
-        os.makedirs(f"{top}/packs/{pack}")
         for n in range(4):
             shared.append(f"packs/{pack}/{n}")
             make_file(f"{top}/{shared[-1]}", rng.randrange(1 << 30))
@@ -29,7 +24,6 @@ def make_world(top, side, rng):
     spots = [(x, y) for x in places for y in places if rng.random() < 0.85]
     for x, y in spots:
         folder = f"{top}/{x}_{y}"
-        os.makedirs(f"{folder}/own")
         make_file(f"{folder}/own/terrain", rng.randrange(1 << 30))
         os.symlink(f"../{rng.choice(shared)}", f"{folder}/soft")
         os.link(f"{top}/{rng.choice(shared)}", f"{folder}/hard")
@@ -69,6 +63,11 @@ def count_afresh(top, spots, center, radius, shape, ignored):
     return assets, is_broken
 
 
+def options_for(radius, budget, shape, ignored):
+    patterns = " ".join(f"--ignore={pattern}" for pattern in ignored)
+    return f"-r {radius} -b {budget} --shape {shape} {patterns}"
+
+
 def check(seed, side, radius, shape, ignored=()):
     top = f"world{seed}"
     spots = make_world(top, side, random.Random(seed))
@@ -87,18 +86,14 @@ def check(seed, side, radius, shape, ignored=()):
                 if new > 0:
                     expected.add((f"{x}_{y} -> {to[0]}_{to[1]}", f"{new:,}", "to"))
 
-    options = f"-r {radius} -b {budget} --shape {shape} --top 1000000 --assets 0".split()
-    options += [f"--ignore={pattern}" for pattern in ignored]
-    run = subprocess.run([os.environ["PROGRAM"], top, *options], capture_output=True, text=True)
-    listed = re.findall(r"^  (.+): .*?([\d,]+) (?:B|bytes\)),? (\w+)", run.stdout, re.MULTILINE)
-    assert run.returncode == 1, run.stderr
+    options = options_for(radius, budget, shape, ignored)
+    report = survey(top, f"{options} --top 1000000 --assets 0", exit_codes=[1]).report
+    listed = re.findall(r"^  (.+): .*?([\d,]+) (?:B|bytes\)),? (\w+)", report, re.MULTILINE)
     assert sorted(listed) == sorted(expected), (seed, set(listed) ^ expected)
 
 
 def report_on(top, options):
-    run = subprocess.run([os.environ["PROGRAM"], top, *options], capture_output=True, text=True)
-    assert run.returncode <= 1, run.stderr
-    return run.stdout
+    return survey(top, options, exit_codes=[0, 1]).report
 
 
 def spots_in(report):
@@ -136,13 +131,12 @@ def check_cuts(seed, radius, shape, ignored=()):
     spots = make_world(top, 12, random.Random(seed))
     loads = [count_afresh(top, spots, spot, radius, shape, ignored)[0] for spot in spots]
     totals = [sum(assets.values()) for assets in loads]
-    options = f"-r {radius} -b {sorted(totals)[len(totals) * 2 // 3]} --shape {shape}".split()
-    options += [f"--ignore={pattern}" for pattern in ignored]
-    every_spot = [*options, "--top", "1000", "--assets", "0"]
+    options = options_for(radius, sorted(totals)[len(totals) * 2 // 3], shape, ignored)
+    every_spot = f"{options} --top 1000 --assets 0"
     before, kept = spots_in(report_on(top, every_spot)), files_below(f"{top}/packs/0")
     assert len(before) == len(spots)
 
-    plan = report_on(top, [*options, "--cuts", "3", "--keep", "packs/0"])
+    plan = report_on(top, f"{options} --cuts 3 --keep packs/0")
     cuts = re.findall(r"^    cut .*?: (.+), used by", plan, re.M)
     assert cuts, seed
     for path in cuts:

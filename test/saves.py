@@ -5,13 +5,10 @@ import shutil
 import subprocess
 import time
 
+from helpers import PROGRAM, grid, in_empty_folder, make_file, make_map
+
 SIDE = 100
 MOMENTS = 12
-
-
-def make_file(path, length):
-    with open(path, "wb") as file:
-        file.truncate(length)
 
 
 def save(path):
@@ -22,8 +19,8 @@ def save(path):
     os.utime(os.path.dirname(path), ns=(folder.st_atime_ns, folder.st_mtime_ns))
 
 
-def survey(options, saved=(), delay=0):
-    command = [os.environ["PROGRAM"], "world", *options.split()]
+def survey_while_saving(options, saved=(), delay=0):
+    command = [PROGRAM, "world", *options.split()]
     run = subprocess.Popen(command, stdout=subprocess.PIPE, stderr=subprocess.PIPE, text=True)
     time.sleep(delay)
     for path in saved:
@@ -32,36 +29,52 @@ def survey(options, saved=(), delay=0):
     return run.returncode, report, errors
 
 
-def check(options, saved, expected_line):
+def expect_right_or_refused(options, saved, expected_line):
     start = time.monotonic()
-    right = survey(options)
+    right = survey_while_saving(options)
     seconds = time.monotonic() - start
     assert expected_line in right[1] and "during the survey" not in right[1], right
 
     for moment in range(MOMENTS):
-        result = survey(options, saved, seconds * moment / MOMENTS)
+        result = survey_while_saving(options, saved, seconds * moment / MOMENTS)
         code, report, errors = result
         is_refused = code == 2 and not report and errors.endswith(": changed during the survey\n")
         assert result == right or is_refused, (options, saved, result)
 
 
-for x in range(SIDE):
-    for y in range(SIDE):
-        os.makedirs(f"world/{x}_{y}")
-make_file("world/10_0/castle", 1000)
-make_file("world/9_0/market", 1000)
-check("-r 1 -b 1500", ["10_0/castle", "9_0/market"], "Spots: 4 over budget")
+@in_empty_folder()
+def check_two_assets():
+    make_map("world", grid(SIDE, SIDE))
+    make_file("world/10_0/castle", 1000)
+    make_file("world/9_0/market", 1000)
+    expect_right_or_refused("-r 1 -b 1500", ["10_0/castle", "9_0/market"], "Spots: 4 over budget")
 
-os.mkdir("world/shared")
-make_file("world/shared/oak", 1000)
-for path in "world/10_0/castle", "world/9_0/market":
-    os.remove(path)
-    os.symlink("../shared/oak", path)
-check("-r 1 -b 1500", ["shared/oak"], "Spots: 0 over budget")
 
-make_file("world/99_99/hero", 4000)
-make_file("world/99_99/rock", 5000)
-os.mkdir("world/story")
-os.symlink("../99_99/hero", "world/story/hero")
-for kept in "99_99/hero", "story":
-    check(f"-r 0 -b 6000 --cuts 1 --keep {kept}", ["99_99/hero"], ": 99_99/rock, used by")
+@in_empty_folder()
+def check_shared_asset():
+    make_map("world", grid(SIDE, SIDE))
+    make_file("world/shared/oak", 1000)
+    for path in "world/10_0/castle", "world/9_0/market":
+        os.symlink("../shared/oak", path)
+    expect_right_or_refused("-r 1 -b 1500", ["shared/oak"], "Spots: 0 over budget")
+
+
+@in_empty_folder()
+def check_kept_asset():
+    make_map("world", grid(SIDE, SIDE))
+    make_file("world/99_99/hero", 4000)
+    make_file("world/99_99/rock", 5000)
+    os.mkdir("world/story")
+    os.symlink("../99_99/hero", "world/story/hero")
+    for kept in "99_99/hero", "story":
+        options = f"-r 0 -b 6000 --cuts 1 --keep {kept}"
+        expect_right_or_refused(options, ["99_99/hero"], ": 99_99/rock, used by")
+
+
+def main():
+    check_two_assets()
+    check_shared_asset()
+    check_kept_asset()
+
+
+main()
