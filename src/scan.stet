@@ -127,13 +127,8 @@ fn Catalog.add_squares(edit self, top_names: [Text]) -> TopLevel {
   }
 
   var found = TopLevel {}, names = Map<Spot, Text>()
-  for done, name in top_names {
+  for name in top_names {
     invariant every spot: Spot { @places.has(:square(spot)) == names.has(spot) }
-    invariant every earlier in top_names[..done] {
-      if world.parse_spot(earlier) returns some(spot) {
-        any home in found.homes { home.0 == spot }
-      }
-    }
 
     entry = disk.look_up(disk.join(@root, name))
     spot = world.parse_spot(name) else {

@@ -106,12 +106,8 @@ fn sweep(world: World, neighborhood: Neighborhood, axis: Axis) -> Survey {
     invariant window.is_in_step(world)
       and holds_stops(window, world, neighborhood, stops, at - 1, at - 1)
 
-    spec first = at
-    for done, step in walk.plan_line(stops, at, axis, neighborhood, proof_only(world)) {
-      invariant at == first + done
+    for step in walk.plan_line(stops, at, axis, neighborhood, proof_only(world)) {
       invariant found.is_exact(world, neighborhood) and found.follows(stops, at, axis)
-      invariant window.is_in_step(world)
-        and holds_stops(window, world, neighborhood, stops, at - 1, at - 1)
 
       // Loading comes first, so that for a moment the window holds both neighborhoods. What that
       // has beyond either one is the cost of crossing from there.

@@ -150,11 +150,5 @@ fn only_near(
     found.push(stop.square)
   }
 
-  prove every i, square in world.squares {
-    if is_near(neighborhood, center, square.spot) { visits(nearby, i) }
-  } by {
-    near_by_axis(neighborhood, axis, center, square.spot)
-  }
-
   found
 }

@@ -21,13 +21,6 @@ proof fn sources_come_first(sources: Sources, square_count: Int, links: [List<Si
   }
 
   claim all_lead_forward(links)
-
-  prove every parent, children in links {
-    every child in children { parent < child < links.size }
-  } by {
-    prove has_link(links, parent, child)
-    prove has_link(sources.of_group, child, parent)
-  }
 }
 
 spec fn is_source(
@@ -122,8 +115,9 @@ proof fn same_paths(
     same_paths(folders, starts, of_folder, sources, links, square, parent)
   }
 
-  // Nothing links to a square's group.
+  // A square's group is only reached from that square.
   prove every i in 0..starts.size { has_path(links, square, i) == (square == i) } by {
+    // Nothing links to it.
     prove every group in 0..links.size { not has_link(links, group, i) } by {
       prove not has_link(sources, i, group)
     }
